@@ -1,0 +1,49 @@
+// One sensor's readings, held by depth in a ring of a fixed size.
+
+// What one sensor found at one depth.
+pub type Value = missing | measured(F32)
+
+// The readings that one sensor has taken at one depth. The sum is wider than a reading, so that it
+// can't overflow, and a long stop costs the mean no precision.
+pub data Cell { sum: F64 = 0.0, count: Size = 0 }
+
+pub fn Cell.plus(self, reading: F32) -> Cell {
+  Cell { sum: @sum + F64(reading), count: @count + 1 }
+}
+
+pub fn Cell.value(self) -> Value {
+  if @count == 0 { :missing } else { :measured(F32(@sum / F64(@count))) }
+}
+
+// The head is the slot of the row that will be released next. Other rows are named by how many
+// steps ahead of that one they are.
+pub type Ring { cells: List<Cell>, head: Size } where head < cells.size
+
+pub fn Ring.new(size: Size) -> Ring {
+  require size > 0
+
+  Ring { cells: List.filled(size, Cell {}), head: 0 }
+}
+
+pub fn Ring.size(self) -> Size { @cells.size }
+
+pub fn Ring.add(edit self, ahead: Size, reading: F32) {
+  require ahead < @size()
+
+  slot = @slot(ahead)
+  @cells[slot] = @cells[slot].plus(reading)
+}
+
+// Takes out the next row's cell. Its slot is emptied, and becomes the one that's furthest ahead.
+pub fn Ring.advance(edit self) -> Cell {
+  cell = replace(edit @cells[@head], Cell {})
+  @head = @slot(1)
+  cell
+}
+
+fn Ring.slot(self, ahead: Size) -> Size {
+  require ahead <= @cells.size
+
+  slot = @head + ahead
+  if slot < @cells.size { slot } else { slot - @cells.size }
+}
