@@ -1,0 +1,97 @@
+// To keep the numbers small, these tests use a probe that's a few micrometres long.
+
+data Row { depth: Int, values: List<Value> }
+
+fn probe(offsets: List<Length>, reversal_margin: Length = 0) -> Settings {
+  Settings { offsets, step: 10, reversal_margin }
+}
+
+fn Aligner.drain(edit self) -> List<Row> {
+  var rows = List<Row>(), values = @blank_row()
+  while @next_row(edit values) is some(depth) { rows.push(Row { depth, values }) }
+  rows
+}
+
+// Stops at each of these cable lengths, where every sensor reads its own depth.
+fn Aligner.visit(edit self, cables: [Int]) -> List<Row> {
+  var rows = List<Row>()
+  for cable in cables {
+    @move_to(cable)
+    rows.append(@drain())
+    for index in 0..@sensors.size {
+      expect @record(index, F32(cable - @sensors[index].offset)) == :filed
+    }
+  }
+
+  rows
+}
+
+test "sensors that pass the same rock at different times share a row" {
+  var aligner = Aligner.new(probe([20, 0]), 100)
+  expect aligner.visit([100, 90, 80, 70, 60]) == [
+    Row { depth: 100, values: [:missing, :measured(100.0)] },
+    Row { depth: 90, values: [:missing, :measured(90.0)] },
+    Row { depth: 80, values: [:measured(80.0), :measured(80.0)] },
+    Row { depth: 70, values: [:measured(70.0), :measured(70.0)] },
+  ]
+}
+
+test "a slow probe's readings are averaged, and a fast one leaves depths missing" {
+  var aligner = Aligner.new(probe([0]), 104)
+  expect aligner.visit([104, 98, 95, 70, 60]) == [
+    Row { depth: 100, values: [:measured(99.0)] },
+    Row { depth: 90, values: [:missing] },
+    Row { depth: 80, values: [:missing] },
+    Row { depth: 70, values: [:measured(70.0)] },
+  ]
+}
+
+test "a row waits until the lowest sensor has cleared it by the margin" {
+  var aligner = Aligner.new(probe([50, 3], reversal_margin: 20), 103)
+
+  // The first row is at 120, and reaches up to 115.
+  expect aligner.visit([98]).is_empty()
+  expect aligner.visit([97]).map(row => row.depth) == [120]
+}
+
+test "a reversal within the margin adds to the rows that it goes back over" {
+  var aligner = Aligner.new(probe([0], reversal_margin: 20), 102)
+  rows = aligner.visit([102, 80, 100, 70])
+  expect rows.last() == Row { depth: 100, values: [:measured(101.0)] }
+}
+
+test "after a longer reversal, only readings for released rows are turned away" {
+  var aligner = Aligner.new(probe([0, 30], reversal_margin: 10), 100)
+  _ = aligner.visit([50])
+  aligner.move_to(80)
+  expect aligner.drain().is_empty()
+  expect aligner.record(0, 1.0) == :too_late
+  expect aligner.record(1, 2.0) == :filed
+  expect aligner.visit([30]) == [
+    Row { depth: 60, values: [:missing, :missing] },
+    Row { depth: 50, values: [:measured(50.0), :measured(2.0)] },
+  ]
+}
+
+test "a jump that's longer than the probe leaves nothing behind in the rings" {
+  var aligner = Aligner.new(probe([0, 10]), 1000)
+  rows = aligner.visit([1000, 100])
+  expect rows.size == 90
+  expect rows[1] == Row { depth: 990, values: [:missing, :measured(990.0)] }
+  expect rows[2..].all(row => row.values == [:missing, :missing])
+}
+
+test "bad calls are refused, and change nothing" {
+  expect Aligner.new(probe([]), 100) fails :no_sensors
+  expect Aligner.new(probe([0]), -1) fails :cable_out_of_range
+
+  var aligner = Aligner.new(probe([0]), 100)
+  expect aligner.move_to(each(-1, units.max_length + 1)) fails :cable_out_of_range
+  expect aligner.record(each(-1, 1), 1.0) fails :no_such_sensor
+  expect aligner.record(0, each(F32.infinity(), F32(0.0 / 0.0))) fails :not_finite
+  expect aligner.depth == 100
+
+  aligner.move_to(90)
+  expect aligner.record(0, 1.0) fails :rows_waiting
+  expect aligner.visit([80]).all(row => row.values == [:missing])
+}
