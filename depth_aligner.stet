@@ -31,7 +31,13 @@ pub data Settings {
 pub type Filing = filed | too_late
 
 // A call that fails changes nothing.
-pub type Problem = no_sensors | cable_out_of_range | no_such_sensor | not_finite | rows_waiting
+pub type Problem =
+  | no_sensors
+  | cable_out_of_range
+  | no_such_sensor
+  | not_finite
+  | rows_waiting
+  | finished
 
 Problem is Shown {
   fn text(self) -> Text {
@@ -41,6 +47,7 @@ Problem is Shown {
       :no_such_sensor => "the probe has no such sensor"
       :not_finite => "the reading isn't a finite number"
       :rows_waiting => "rows have to be taken with next_row before another reading is recorded"
+      :finished => "the log has been finished"
     }
   }
 }
@@ -54,16 +61,20 @@ pub unique type Aligner {
   sensors: List<Sensor>,
   // The offset of the sensor that passes each depth last.
   lowest_offset: Length,
+  // The offset of the one that passes it first.
+  highest_offset: Length,
   pub readonly depth: Length,
   // The shallowest depth that the probe has reached.
   highest: Length,
   // The number of the row that will be released next.
   next: Int,
+  is_finished: Bool = false,
 }
 
 // Starts a log with this much cable in the well. All of the aligner's memory is allocated here.
 pub fn Aligner.new(settings: Settings, cable: Int) -> Aligner fails Problem {
   lowest_offset = settings.offsets.min() else fail :no_sensors
+  highest_offset = settings.offsets.max() else fail :no_sensors
   depth = Length.of(cable) else fail :cable_out_of_range
 
   // A ring has to reach from its sensor down to the margin below the lowest one.
@@ -77,6 +88,7 @@ pub fn Aligner.new(settings: Settings, cable: Int) -> Aligner fails Problem {
     reversal_margin: settings.reversal_margin,
     sensors,
     lowest_offset,
+    highest_offset,
     depth,
     highest: depth,
     next: row_at(depth - lowest_offset + settings.reversal_margin, settings.step),
@@ -90,12 +102,14 @@ pub fn Aligner.blank_row(self) -> List<Value> { List.filled(@sensors.size, Value
 
 // Reports how much cable is now in the well. Call next_row after this until it returns none.
 pub fn Aligner.move_to(edit self, cable: Int) fails Problem {
+  if @is_finished { fail :finished }
   @depth = Length.of(cable) else fail :cable_out_of_range
   @highest = min(@highest, @depth)
 }
 
 // Files a reading at the depth where its sensor is now.
 pub fn Aligner.record(edit self, sensor: Int, reading: F32) -> Filing fails Problem {
+  if @is_finished { fail :finished }
   if not 0 <= sensor < @sensors.size { fail :no_such_sensor }
   if not reading.is_finite() { fail :not_finite }
 
@@ -120,7 +134,12 @@ pub fn Aligner.next_row(edit self, edit values: [Value]) -> Int? {
   depth
 }
 
+// Ends the log. Since no more readings can come, next_row then releases the rest of the rows, up to
+// the shallowest that any sensor has reached.
+pub fn Aligner.finish(edit self) { @is_finished = true }
+
 fn Aligner.has_row(self) -> Bool {
+  if @is_finished { return @next >= row_at(@highest - @highest_offset, @step) }
   @next > row_at(@highest - @lowest_offset + @reversal_margin, @step)
 }
 

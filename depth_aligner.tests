@@ -95,3 +95,19 @@ test "bad calls are refused, and change nothing" {
   expect aligner.record(0, 1.0) fails :rows_waiting
   expect aligner.visit([80]).all(row => row.values == [:missing])
 }
+
+test "finishing releases the rows that only the upper sensors have reached" {
+  var aligner = Aligner.new(probe([0, 20]), 10)
+  expect aligner.visit([10]).is_empty()
+  aligner.finish()
+  expect aligner.drain() == [
+    Row { depth: 10, values: [:measured(10.0), :missing] },
+    Row { depth: 0, values: [:missing, :missing] },
+    Row { depth: -10, values: [:missing, :measured(-10.0)] },
+  ]
+
+  aligner.finish()
+  expect aligner.drain().is_empty()
+  expect aligner.move_to(0) fails :finished
+  expect aligner.record(0, 1.0) fails :finished
+}

@@ -1,0 +1,129 @@
+// Compares the aligner with a plain version that has no rings. That one keeps every reading for
+// good, and searches them all for each row.
+import depth_aligner { Aligner, Filing, Settings, Value }
+
+data Reading { sensor: Int, depth: Int, value: F32 }
+
+data Model {
+  settings: Settings,
+  // Every depth that the probe has been at.
+  path: List<Int>,
+  readings: List<Reading> = [],
+  // The depth of the deepest row that hasn't been released.
+  open: Int,
+  is_finished: Bool = false,
+}
+
+// A row covers the depths from half a step above it to just short of half a step below it.
+fn Model.is_above(self, depth: Int, row: Int) -> Bool { 2 * (row - depth) > @settings.step }
+fn Model.is_below(self, depth: Int, row: Int) -> Bool { 2 * (depth - row) >= @settings.step }
+
+fn Model.is_cleared(self, row: Int) -> Bool {
+  @path.any(depth => {
+    @settings.offsets.all(offset => @is_above(depth - offset + @settings.reversal_margin, row))
+  })
+}
+
+fn Model.is_reached(self, row: Int) -> Bool {
+  @path.any(depth => @settings.offsets.any(offset => not @is_below(depth - offset, row)))
+}
+
+fn Model.has_row(self) -> Bool {
+  if @is_finished { @is_reached(@open) } else { @is_cleared(@open) }
+}
+
+// The log begins with the deepest row that isn't cleared already.
+fn Model.new(settings: Settings, depth: Int) -> Model {
+  var model = Model { settings, path: [depth], open: 2 * start * settings.step }
+  while model.has_row() { model.open -= settings.step }
+  model
+}
+
+fn Model.record(edit self, sensor: Int, value: F32) -> Filing {
+  depth = @path[@path.size - 1] - @settings.offsets[sensor]
+  if @is_below(depth, @open) { return :too_late }
+  @readings.push(Reading { sensor, depth, value })
+  :filed
+}
+
+fn Model.value(self, sensor: Int, row: Int) -> Value {
+  found = @readings.filter(reading => {
+    reading.sensor == sensor
+      and not @is_above(reading.depth, row)
+      and not @is_below(reading.depth, row)
+  })
+
+  if found.is_empty() { return :missing }
+  var sum = 0.0
+  for reading in found { sum += F64(reading.value) }
+  :measured(F32(sum / F64(found.size)))
+}
+
+// Asks for one row, and returns whether there was one.
+fn compare_row(edit aligner: Aligner, edit model: Model) -> Bool {
+  var values = aligner.blank_row()
+  depth = aligner.next_row(edit values)
+  if not model.has_row() {
+    expect depth is none
+    return false
+  }
+
+  expect depth == model.open
+  expect values
+    == List.filled_by(model.settings.offsets.size, sensor => model.value(sensor, model.open))
+  model.open -= model.settings.step
+  true
+}
+
+fn compare_readings(edit aligner: Aligner, edit model: Model, value: F32) {
+  for sensor in 0..model.settings.offsets.size {
+    if model.has_row() {
+      expect aligner.record(sensor, value) fails :rows_waiting
+    } else {
+      expect aligner.record(sensor, value + F32(sensor))
+        == model.record(sensor, value + F32(sensor))
+    }
+  }
+}
+
+// The start is shallow, so that the sensors often rise past a depth of zero.
+const start = 150
+
+type Short = Int where 0 <= it <= 30
+type Offsets = List<Short> where 1 <= it.size <= 4
+type ShortStep = Int where 1 <= it <= 12
+type Rise = Int where -20 <= it <= 40
+
+// A sample is what a caller usually does: it moves, takes every row and reads every sensor.
+type Action = sample(Rise, u8) | move(Rise) | read(u8) | take_row
+
+test "it agrees with a plain list of readings" (
+  offsets: Offsets,
+  step: ShortStep,
+  reversal_margin: Short,
+  actions: List<Action>,
+) {
+  settings = Settings { offsets: offsets.map(offset => offset), step, reversal_margin }
+  var aligner = Aligner.new(settings, start), model = Model.new(settings, start), cable = start
+  for action in actions {
+    if action is :sample(rise, _) | :move(rise) {
+      cable = max(cable - rise, 0)
+      aligner.move_to(cable)
+      model.path.push(cable)
+    }
+
+    match action {
+      :sample(_, value) => {
+        while compare_row(edit aligner, edit model) {}
+        compare_readings(edit aligner, edit model, F32(value))
+      }
+      :move(_) => {}
+      :read(value) => compare_readings(edit aligner, edit model, F32(value))
+      :take_row => _ = compare_row(edit aligner, edit model)
+    }
+  }
+
+  aligner.finish()
+  model.is_finished = true
+  while compare_row(edit aligner, edit model) {}
+}
