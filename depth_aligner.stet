@@ -1,20 +1,24 @@
 // Lines up the readings of sensors that are spaced along a well probe, and so pass the same rock at
 // different times. It gives one row for each step of depth, as the probe is pulled up the well.
 //
-// Depths and lengths are in micrometres, and depth grows downward.
+// Depths and lengths are in micrometres, and depth grows downward. Tension is in newtons.
 
 pub module
 
 must only panic explicitly
 
+import ./motion { Tracker, Winch }
 import ./ring { Ring }
-import ./units
+import ./units { Depth, Tension }
 
 pub const millimetre = units.millimetre
 pub const metre = units.metre
 
 pub type Length = units.Length
 pub type Step = units.Step
+pub type Cable = motion.Cable
+pub type Stretch = motion.Stretch
+pub type Weight = motion.Weight
 pub type Value = ring.Value
 
 pub data Settings {
@@ -25,6 +29,7 @@ pub data Settings {
   step: Step,
   // How far the probe may go back down without losing a reading.
   reversal_margin: Length,
+  cable: Cable,
 }
 
 // A reading is too late if its row has been released, or is deeper than the start of the log.
@@ -33,7 +38,8 @@ pub type Filing = filed | too_late
 // A call that fails changes nothing.
 pub type Problem =
   | no_sensors
-  | cable_out_of_range
+  | length_out_of_range
+  | tension_out_of_range
   | no_such_sensor
   | not_finite
   | rows_waiting
@@ -43,7 +49,8 @@ Problem is Shown {
   fn text(self) -> Text {
     match self {
       :no_sensors => "the probe has no sensors"
-      :cable_out_of_range => "the cable's length isn't between 0 and 50 km"
+      :length_out_of_range => "the cable's length isn't between 0 and 50 km"
+      :tension_out_of_range => "the cable's tension isn't between -500 and 500 kN"
       :no_such_sensor => "the probe has no such sensor"
       :not_finite => "the reading isn't a finite number"
       :rows_waiting => "rows have to be taken with next_row before another reading is recorded"
@@ -63,19 +70,20 @@ pub unique type Aligner {
   lowest_offset: Length,
   // The offset of the one that passes it first.
   highest_offset: Length,
-  pub readonly depth: Length,
+  tracker: Tracker,
   // The shallowest depth that the probe has reached.
-  highest: Length,
+  highest: Depth,
   // The number of the row that will be released next.
   next: Int,
   is_finished: Bool = false,
 }
 
-// Starts a log with this much cable in the well. All of the aligner's memory is allocated here.
-pub fn Aligner.new(settings: Settings, cable: Int) -> Aligner fails Problem {
+// Starts a log with this length of cable in the well, which is taken as the probe's true depth. The
+// tension should be that of a probe that's moving freely. All of the memory is allocated here.
+pub fn Aligner.new(settings: Settings, length: Int, tension: Int) -> Aligner fails Problem {
   lowest_offset = settings.offsets.min() else fail :no_sensors
   highest_offset = settings.offsets.max() else fail :no_sensors
-  depth = Length.of(cable) else fail :cable_out_of_range
+  start = checked_winch(length, tension)
 
   // A ring has to reach from its sensor down to the margin below the lowest one.
   sensors = settings.offsets.map(offset => {
@@ -89,22 +97,26 @@ pub fn Aligner.new(settings: Settings, cable: Int) -> Aligner fails Problem {
     sensors,
     lowest_offset,
     highest_offset,
-    depth,
-    highest: depth,
-    next: row_at(depth - lowest_offset + settings.reversal_margin, settings.step),
+    tracker: Tracker.new(settings.cable, start),
+    highest: start.length,
+    next: row_at(start.length - lowest_offset + settings.reversal_margin, settings.step),
   }
 }
 
 pub fn Aligner.sensor_count(self) -> Size { @sensors.size }
 
+// The probe's true depth, which is that of a sensor whose offset is 0.
+pub fn Aligner.depth(self) -> Int { @tracker.depth }
+
 // Makes a list of the right size for next_row to write to.
 pub fn Aligner.blank_row(self) -> List<Value> { List.filled(@sensors.size, Value.missing) }
 
-// Reports how much cable is now in the well. Call next_row after this until it returns none.
-pub fn Aligner.move_to(edit self, cable: Int) fails Problem {
+// Reports the length of cable that's now in the well, and its tension. Call next_row after this
+// until it returns none.
+pub fn Aligner.move_to(edit self, length: Int, tension: Int) fails Problem {
   if @is_finished { fail :finished }
-  @depth = Length.of(cable) else fail :cable_out_of_range
-  @highest = min(@highest, @depth)
+  @tracker.update(checked_winch(length, tension))
+  @highest = min(@highest, @tracker.depth)
 }
 
 // Files a reading at the depth where its sensor is now.
@@ -116,7 +128,7 @@ pub fn Aligner.record(edit self, sensor: Int, reading: F32) -> Filing fails Prob
   // Until those rows are taken, their slots aren't free for the new depths.
   if @has_row() { fail :rows_waiting }
 
-  ahead = @next - row_at(@depth - @sensors[sensor].offset, @step)
+  ahead = @next - row_at(@tracker.depth - @sensors[sensor].offset, @step)
   if ahead < 0 { return :too_late }
   @sensors[sensor].ring.add(ahead, reading)
   :filed
@@ -141,6 +153,13 @@ pub fn Aligner.finish(edit self) { @is_finished = true }
 fn Aligner.has_row(self) -> Bool {
   if @is_finished { return @next >= row_at(@highest - @highest_offset, @step) }
   @next > row_at(@highest - @lowest_offset + @reversal_margin, @step)
+}
+
+fn checked_winch(length: Int, tension: Int) -> Winch fails Problem {
+  Winch {
+    length: Length.of(length) else fail :length_out_of_range,
+    tension: Tension.of(tension) else fail :tension_out_of_range,
+  }
 }
 
 // The number of the nearest row. A depth that's halfway between two belongs to the deeper one.

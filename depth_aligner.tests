@@ -1,9 +1,12 @@
 // To keep the numbers small, these tests use a probe that's a few micrometres long.
 
+const steady = 10_000
+const weightless = Cable { stretch: 200, weight: 0 }
+
 data Row { depth: Int, values: List<Value> }
 
 fn probe(offsets: List<Length>, reversal_margin: Length = 0) -> Settings {
-  Settings { offsets, step: 10, reversal_margin }
+  Settings { offsets, step: 10, reversal_margin, cable: weightless }
 }
 
 fn Aligner.drain(edit self) -> List<Row> {
@@ -16,7 +19,7 @@ fn Aligner.drain(edit self) -> List<Row> {
 fn Aligner.visit(edit self, cables: [Int]) -> List<Row> {
   var rows = List<Row>()
   for cable in cables {
-    @move_to(cable)
+    @move_to(cable, steady)
     rows.append(@drain())
     for index in 0..@sensors.size {
       expect @record(index, F32(cable - @sensors[index].offset)) == :filed
@@ -27,7 +30,7 @@ fn Aligner.visit(edit self, cables: [Int]) -> List<Row> {
 }
 
 test "sensors that pass the same rock at different times share a row" {
-  var aligner = Aligner.new(probe([20, 0]), 100)
+  var aligner = Aligner.new(probe([20, 0]), 100, steady)
   expect aligner.visit([100, 90, 80, 70, 60]) == [
     Row { depth: 100, values: [:missing, :measured(100.0)] },
     Row { depth: 90, values: [:missing, :measured(90.0)] },
@@ -37,7 +40,7 @@ test "sensors that pass the same rock at different times share a row" {
 }
 
 test "a slow probe's readings are averaged, and a fast one leaves depths missing" {
-  var aligner = Aligner.new(probe([0]), 104)
+  var aligner = Aligner.new(probe([0]), 104, steady)
   expect aligner.visit([104, 98, 95, 70, 60]) == [
     Row { depth: 100, values: [:measured(99.0)] },
     Row { depth: 90, values: [:missing] },
@@ -47,7 +50,7 @@ test "a slow probe's readings are averaged, and a fast one leaves depths missing
 }
 
 test "a row waits until the lowest sensor has cleared it by the margin" {
-  var aligner = Aligner.new(probe([50, 3], reversal_margin: 20), 103)
+  var aligner = Aligner.new(probe([50, 3], reversal_margin: 20), 103, steady)
 
   // The first row is at 120, and reaches up to 115.
   expect aligner.visit([98]).is_empty()
@@ -55,15 +58,15 @@ test "a row waits until the lowest sensor has cleared it by the margin" {
 }
 
 test "a reversal within the margin adds to the rows that it goes back over" {
-  var aligner = Aligner.new(probe([0], reversal_margin: 20), 102)
+  var aligner = Aligner.new(probe([0], reversal_margin: 20), 102, steady)
   rows = aligner.visit([102, 80, 100, 70])
   expect rows.last() == Row { depth: 100, values: [:measured(101.0)] }
 }
 
 test "after a longer reversal, only readings for released rows are turned away" {
-  var aligner = Aligner.new(probe([0, 30], reversal_margin: 10), 100)
+  var aligner = Aligner.new(probe([0, 30], reversal_margin: 10), 100, steady)
   _ = aligner.visit([50])
-  aligner.move_to(80)
+  aligner.move_to(80, steady)
   expect aligner.drain().is_empty()
   expect aligner.record(0, 1.0) == :too_late
   expect aligner.record(1, 2.0) == :filed
@@ -74,7 +77,7 @@ test "after a longer reversal, only readings for released rows are turned away" 
 }
 
 test "a jump that's longer than the probe leaves nothing behind in the rings" {
-  var aligner = Aligner.new(probe([0, 10]), 1000)
+  var aligner = Aligner.new(probe([0, 10]), 1000, steady)
   rows = aligner.visit([1000, 100])
   expect rows.size == 90
   expect rows[1] == Row { depth: 990, values: [:missing, :measured(990.0)] }
@@ -82,22 +85,23 @@ test "a jump that's longer than the probe leaves nothing behind in the rings" {
 }
 
 test "bad calls are refused, and change nothing" {
-  expect Aligner.new(probe([]), 100) fails :no_sensors
-  expect Aligner.new(probe([0]), -1) fails :cable_out_of_range
+  expect Aligner.new(probe([]), 100, steady) fails :no_sensors
+  expect Aligner.new(probe([0]), -1, steady) fails :length_out_of_range
 
-  var aligner = Aligner.new(probe([0]), 100)
-  expect aligner.move_to(each(-1, units.max_length + 1)) fails :cable_out_of_range
+  var aligner = Aligner.new(probe([0]), 100, steady)
+  expect aligner.move_to(each(-1, units.max_length + 1), steady) fails :length_out_of_range
+  expect aligner.move_to(50, each(-500_001, 500_001)) fails :tension_out_of_range
   expect aligner.record(each(-1, 1), 1.0) fails :no_such_sensor
   expect aligner.record(0, each(F32.infinity(), F32(0.0 / 0.0))) fails :not_finite
-  expect aligner.depth == 100
+  expect aligner.depth() == 100
 
-  aligner.move_to(90)
+  aligner.move_to(90, steady)
   expect aligner.record(0, 1.0) fails :rows_waiting
   expect aligner.visit([80]).all(row => row.values == [:missing])
 }
 
 test "finishing releases the rows that only the upper sensors have reached" {
-  var aligner = Aligner.new(probe([0, 20]), 10)
+  var aligner = Aligner.new(probe([0, 20]), 10, steady)
   expect aligner.visit([10]).is_empty()
   aligner.finish()
   expect aligner.drain() == [
@@ -108,6 +112,18 @@ test "finishing releases the rows that only the upper sensors have reached" {
 
   aligner.finish()
   expect aligner.drain().is_empty()
-  expect aligner.move_to(0) fails :finished
+  expect aligner.move_to(0, steady) fails :finished
   expect aligner.record(0, 1.0) fails :finished
+}
+
+test "cable that only takes up stretch doesn't move the readings" {
+  settings = Settings { offsets: [0], step: 10 * millimetre, reversal_margin: 0, cable: weightless }
+  var aligner = Aligner.new(settings, 5_000 * metre, steady)
+
+  // At this depth, the cable stretches by a millimetre for each newton.
+  aligner.move_to(5_000 * metre - 100 * millimetre, steady + 100)
+  expect aligner.drain().is_empty()
+  expect aligner.record(0, 1.0) == :filed
+  aligner.finish()
+  expect aligner.drain() == [Row { depth: 5_000 * metre, values: [:measured(1.0)] }]
 }

@@ -10,3 +10,9 @@ pub const max_length = 50 * kilometre
 
 pub type Length = Int where 0 <= it <= max_length
 pub type Step = Int where 1 <= it <= max_length
+
+// A true depth can be outside the range of a Length, since it allows for the cable's stretch.
+pub type Depth = Int where -2_000 * kilometre <= it <= 2_000 * kilometre
+
+// In newtons. A load cell can read a little below zero when the cable is slack.
+pub type Tension = Int where -500_000 <= it <= 500_000

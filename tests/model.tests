@@ -1,6 +1,6 @@
 // Compares the aligner with a plain version that has no rings. That one keeps every reading for
 // good, and searches them all for each row.
-import depth_aligner { Aligner, Filing, Settings, Value }
+import depth_aligner { Aligner, Cable, Filing, Settings, Value }
 
 data Reading { sensor: Int, depth: Int, value: F32 }
 
@@ -103,13 +103,14 @@ test "it agrees with a plain list of readings" (
   reversal_margin: Short,
   actions: List<Action>,
 ) {
-  settings = Settings { offsets: offsets.map(offset => offset), step, reversal_margin }
-  var aligner = Aligner.new(settings, start), model = Model.new(settings, start), cable = start
+  cable = Cable { stretch: 200, weight: 0 }
+  settings = Settings { offsets: offsets.map(offset => offset), step, reversal_margin, cable }
+  var aligner = Aligner.new(settings, start, 0), model = Model.new(settings, start), length = start
   for action in actions {
     if action is :sample(rise, _) | :move(rise) {
-      cable = max(cable - rise, 0)
-      aligner.move_to(cable)
-      model.path.push(cable)
+      length = max(length - rise, 0)
+      aligner.move_to(length, 0)
+      model.path.push(length)
     }
 
     match action {
