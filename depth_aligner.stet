@@ -19,6 +19,7 @@ pub type Step = units.Step
 pub type Cable = motion.Cable
 pub type Stretch = motion.Stretch
 pub type Weight = motion.Weight
+pub type Rise = motion.Rise
 pub type Value = ring.Value
 
 pub data Settings {
@@ -30,6 +31,9 @@ pub data Settings {
   // How far the probe may go back down without losing a reading.
   reversal_margin: Length,
   cable: Cable,
+  // The rise in tension at which the probe is judged stuck. It has to be more than the whole swing
+  // of the load cell's noise.
+  sticking_rise: Rise,
 }
 
 // A reading is too late if its row has been released, or is deeper than the start of the log.
@@ -97,7 +101,7 @@ pub fn Aligner.new(settings: Settings, length: Int, tension: Int) -> Aligner fai
     sensors,
     lowest_offset,
     highest_offset,
-    tracker: Tracker.new(settings.cable, start),
+    tracker: Tracker.new(settings.cable, settings.sticking_rise, start),
     highest: start.length,
     next: row_at(start.length - lowest_offset + settings.reversal_margin, settings.step),
   }
@@ -107,6 +111,8 @@ pub fn Aligner.sensor_count(self) -> Size { @sensors.size }
 
 // The probe's true depth, which is that of a sensor whose offset is 0.
 pub fn Aligner.depth(self) -> Int { @tracker.depth }
+
+pub fn Aligner.is_stuck(self) -> Bool { @tracker.is_stuck() }
 
 // Makes a list of the right size for next_row to write to.
 pub fn Aligner.blank_row(self) -> List<Value> { List.filled(@sensors.size, Value.missing) }
@@ -130,7 +136,7 @@ pub fn Aligner.record(edit self, sensor: Int, reading: F32) -> Filing fails Prob
 
   ahead = @next - row_at(@tracker.depth - @sensors[sensor].offset, @step)
   if ahead < 0 { return :too_late }
-  @sensors[sensor].ring.add(ahead, reading)
+  @sensors[sensor].ring.add(ahead, reading, @is_stuck())
   :filed
 }
 

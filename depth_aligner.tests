@@ -6,7 +6,7 @@ const weightless = Cable { stretch: 200, weight: 0 }
 data Row { depth: Int, values: List<Value> }
 
 fn probe(offsets: List<Length>, reversal_margin: Length = 0) -> Settings {
-  Settings { offsets, step: 10, reversal_margin, cable: weightless }
+  Settings { offsets, step: 10, reversal_margin, cable: weightless, sticking_rise: 200 }
 }
 
 fn Aligner.drain(edit self) -> List<Row> {
@@ -117,8 +117,7 @@ test "finishing releases the rows that only the upper sensors have reached" {
 }
 
 test "cable that only takes up stretch doesn't move the readings" {
-  settings = Settings { offsets: [0], step: 10 * millimetre, reversal_margin: 0, cable: weightless }
-  var aligner = Aligner.new(settings, 5_000 * metre, steady)
+  var aligner = Aligner.new(Settings { ..probe([0]), step: 10 * millimetre }, 5_000 * metre, steady)
 
   // At this depth, the cable stretches by a millimetre for each newton.
   aligner.move_to(5_000 * metre - 100 * millimetre, steady + 100)
@@ -126,4 +125,20 @@ test "cable that only takes up stretch doesn't move the readings" {
   expect aligner.record(0, 1.0) == :filed
   aligner.finish()
   expect aligner.drain() == [Row { depth: 5_000 * metre, values: [:measured(1.0)] }]
+}
+
+test "readings taken while stuck go to one depth, and those that the probe jumps are missing" {
+  step = 250 * millimetre
+  var aligner = Aligner.new(Settings { ..probe([0]), step }, 5_000 * metre, steady)
+
+  // The tension rises faster than the data sheet says, so the stretch alone would misplace these.
+  for pull in 1..=3 {
+    aligner.move_to(5_000 * metre - pull * step, steady + pull * 400)
+    expect aligner.is_stuck() and aligner.drain().is_empty()
+    expect aligner.record(0, F32(pull)) == :filed
+  }
+
+  aligner.move_to(5_000 * metre - 3 * step, steady)
+  expect not aligner.is_stuck()
+  expect aligner.drain().map(row => row.values[0]) == [:stuck(2.0), :missing, :missing]
 }

@@ -2,8 +2,11 @@
 
 import ./units { Depth, Length, Tension, kilometre, millimetre }
 
+const picometres_per_micrometre = 1_000_000
+
 pub type Stretch = Int where 1 <= it <= 10_000
 pub type Weight = Int where 0 <= it <= 20_000
+pub type Rise = Int where 1 <= it <= 500_000
 
 // These come from the cable's data sheet.
 pub data Cable {
@@ -22,13 +25,66 @@ pub data Winch { length: Length, tension: Tension }
 fn Cable.true_depth(self, start: Winch, now: Winch) -> Depth {
   expected = start.tension - (start.length - now.length) * @weight / kilometre
   overpull = now.tension - expected
-  now.length + now.length / millimetre * @stretch * overpull / (kilometre / millimetre)
+  now.length + overpull * @picometres_per_newton(now) / picometres_per_micrometre
 }
 
-pub type Tracker { cable: Cable, start: Winch, pub readonly depth: Depth }
+// How much all of the cable in the well stretches.
+fn Cable.picometres_per_newton(self, now: Winch) -> Int { now.length / millimetre * @stretch }
 
-pub fn Tracker.new(cable: Cable, start: Winch) -> Tracker {
-  Tracker { cable, start, depth: start.length }
+// While the probe is stuck, this holds the tension from before it began to rise.
+type Grip = free | stuck(Tension)
+
+// Follows the probe's depth, and holds it still while the probe is judged stuck.
+pub type Tracker {
+  cable: Cable,
+  sticking_rise: Rise,
+  start: Winch,
+  // Changes are measured from here. It's where the tension last began to rise if the probe is free,
+  // and where it last stopped rising if it's stuck. Measuring from a fixed point means that noise
+  // doesn't add up, however long the winch stands still.
+  mark: Winch,
+  grip: Grip = :free,
+  pub readonly depth: Depth,
 }
 
-pub fn Tracker.update(edit self, now: Winch) { @depth = @cable.true_depth(@start, now) }
+pub fn Tracker.new(cable: Cable, sticking_rise: Rise, start: Winch) -> Tracker {
+  Tracker { cable, sticking_rise, start, mark: start, depth: start.length }
+}
+
+pub fn Tracker.is_stuck(self) -> Bool { @grip is :stuck(_) }
+
+pub fn Tracker.update(edit self, now: Winch) {
+  if @next_grip(now) is some(grip) {
+    @grip = grip
+    @mark = now
+  }
+
+  if not @is_stuck() { @depth = @cable.true_depth(@start, now) }
+}
+
+// Returns the grip that the probe has now, or none if there's no reason to change it or the mark.
+fn Tracker.next_grip(self, now: Winch) -> Grip? {
+  wound_in = @mark.length - now.length
+  rise = now.tension - @mark.tension
+
+  // All of the cable that's wound in goes into stretch if the probe is stuck, and none does if it's
+  // free. This is how far the stretch is ahead of half, in picometres. Dividing the cases there
+  // leaves room for a data sheet that's well off.
+  lead = rise * @cable.picometres_per_newton(now) - wound_in * picometres_per_micrometre / 2
+
+  match @grip {
+    :free => {
+      if wound_in < 0 or lead <= 0 { return :free }
+      if rise >= @sticking_rise { return :stuck(@mark.tension) }
+    }
+    :stuck(calm) => {
+      if now.tension <= calm { return :free }
+
+      // Paying out cable lowers the tension too, but doesn't show that the probe has moved.
+      if wound_in < 0 or lead > 0 { return :stuck(calm) }
+      if -lead >= @sticking_rise * @cable.picometres_per_newton(now) { return :free }
+    }
+  }
+
+  none
+}

@@ -1,3 +1,4 @@
+import random
 import ./units { max_length, metre }
 
 const wireline = Cable { stretch: 200, weight: 4_000 }
@@ -23,4 +24,69 @@ test "the most extreme cable and pull don't overflow" {
   cable = Cable { stretch: 10_000, weight: 20_000 }
   slack = Winch { length: max_length, tension: -500_000 }
   expect cable.true_depth(Winch { length: 0, tension: 500_000 }, slack) == -950 * kilometre
+}
+
+// At this depth, the wireline stretches by a millimetre for each newton.
+const deep = Winch { length: 5_000 * metre, tension: 20_000 }
+
+fn tracker() -> Tracker { Tracker.new(wireline, 200, deep) }
+
+// Both numbers are totals since the start. Returns whether the probe is then judged stuck.
+fn Tracker.pull(edit self, millimetres: Int, newtons: Int) -> Bool {
+  @update(Winch { length: deep.length - millimetres * millimetre, tension: deep.tension + newtons })
+  @is_stuck()
+}
+
+fn stuck_tracker() -> Tracker {
+  var probe = tracker()
+  for amount in 1..=1_000 { _ = probe.pull(amount, amount) }
+  expect probe.is_stuck()
+  probe
+}
+
+test "a probe is judged stuck once the tension has risen enough, and hasn't moved by then" {
+  var probe = tracker()
+  for amount in 1..2_000 {
+    expect probe.pull(amount, amount) == (amount >= 200)
+    expect (probe.depth - deep.length).abs() < millimetre
+  }
+}
+
+test "drag that builds up over many metres isn't sticking" {
+  var probe = tracker()
+  for amount in 1..2_000 { expect not probe.pull(amount * 10, amount) }
+}
+
+test "a stuck probe is free as soon as the tension drops, and follows it up the well" {
+  var probe = stuck_tracker()
+  expect probe.pull(1_000, 801)
+  expect not probe.pull(1_000, 800)
+  for newtons in reverse 0..800 { expect not probe.pull(1_000, newtons) }
+  expect (probe.depth - (deep.length - metre)).abs() < 5 * millimetre
+}
+
+test "a probe that moves on under a higher tension is free again" {
+  var probe = stuck_tracker()
+  for more in 1..2_000 { expect probe.pull(1_000 + more, 1_000) == (more < 400) }
+}
+
+test "slackening the cable doesn't free a probe until the whole pull is gone" {
+  var probe = stuck_tracker()
+  for amount in reverse 1..1_000 { expect probe.pull(amount, amount) }
+  expect not probe.pull(0, 0)
+  expect probe.depth == deep.length
+}
+
+test "noise at a standing winch changes no judgment" (seed: u64) {
+  var rng = random.new(seed), free = tracker(), stuck = stuck_tracker()
+  for _ in 0..2_000 {
+    expect not free.pull(rng.below(3), rng.below(190))
+    expect stuck.pull(1_000 + rng.below(3), 1_000 + rng.below(190))
+  }
+}
+
+test "a spike in the tension doesn't move the probe" {
+  var probe = tracker()
+  expect probe.pull(1, 50_000) and probe.depth == deep.length
+  expect not probe.pull(2, 0)
 }

@@ -1,18 +1,21 @@
 // One sensor's readings, held by depth in a ring of a fixed size.
 
-// What one sensor found at one depth.
-pub type Value = missing | measured(F32)
+// The mean of what one sensor read at one depth. It's `stuck` if any of those readings was taken
+// while the probe was judged stuck.
+pub type Value = missing | measured(F32) | stuck(F32)
 
 // The readings that one sensor has taken at one depth. The sum is wider than a reading, so that it
 // can't overflow, and a long stop costs the mean no precision.
-pub data Cell { sum: F64 = 0.0, count: Size = 0 }
+pub data Cell { sum: F64 = 0.0, count: Size = 0, was_stuck: Bool = false }
 
-pub fn Cell.plus(self, reading: F32) -> Cell {
-  Cell { sum: @sum + F64(reading), count: @count + 1 }
+pub fn Cell.plus(self, reading: F32, is_stuck: Bool) -> Cell {
+  Cell { sum: @sum + F64(reading), count: @count + 1, was_stuck: @was_stuck or is_stuck }
 }
 
 pub fn Cell.value(self) -> Value {
-  if @count == 0 { :missing } else { :measured(F32(@sum / F64(@count))) }
+  if @count == 0 { return :missing }
+  mean = F32(@sum / F64(@count))
+  if @was_stuck { :stuck(mean) } else { :measured(mean) }
 }
 
 // The head is the slot of the row that will be released next. Other rows are named by how many
@@ -27,11 +30,11 @@ pub fn Ring.new(size: Size) -> Ring {
 
 pub fn Ring.size(self) -> Size { @cells.size }
 
-pub fn Ring.add(edit self, ahead: Size, reading: F32) {
+pub fn Ring.add(edit self, ahead: Size, reading: F32, is_stuck: Bool) {
   require ahead < @size()
 
   slot = @slot(ahead)
-  @cells[slot] = @cells[slot].plus(reading)
+  @cells[slot] = @cells[slot].plus(reading, is_stuck)
 }
 
 // Takes out the next row's cell. Its slot is emptied, and becomes the one that's furthest ahead.

@@ -1,8 +1,9 @@
 // Compares the aligner with a plain version that has no rings. That one keeps every reading for
-// good, and searches them all for each row.
+// good, and searches them all for each row. It takes the aligner's word for when the probe is
+// stuck.
 import depth_aligner { Aligner, Cable, Filing, Settings, Value }
 
-data Reading { sensor: Int, depth: Int, value: F32 }
+data Reading { sensor: Int, depth: Int, value: F32, is_stuck: Bool }
 
 data Model {
   settings: Settings,
@@ -11,6 +12,7 @@ data Model {
   readings: List<Reading> = [],
   // The depth of the deepest row that hasn't been released.
   open: Int,
+  is_stuck: Bool = false,
   is_finished: Bool = false,
 }
 
@@ -34,15 +36,26 @@ fn Model.has_row(self) -> Bool {
 
 // The log begins with the deepest row that isn't cleared already.
 fn Model.new(settings: Settings, depth: Int) -> Model {
-  var model = Model { settings, path: [depth], open: 2 * start * settings.step }
+  var model = Model {
+    settings,
+    path: [depth],
+    open: 100 * settings.step + 200.round_up(settings.step),
+  }
+
   while model.has_row() { model.open -= settings.step }
   model
+}
+
+fn Model.move_to(edit self, length: Int, tension: Int, is_stuck: Bool) {
+  stretch = length / 1_000 * @settings.cable.stretch * tension / 1_000_000
+  @path.push(if is_stuck { @path[@path.size - 1] } else { length + stretch })
+  @is_stuck = is_stuck
 }
 
 fn Model.record(edit self, sensor: Int, value: F32) -> Filing {
   depth = @path[@path.size - 1] - @settings.offsets[sensor]
   if @is_below(depth, @open) { return :too_late }
-  @readings.push(Reading { sensor, depth, value })
+  @readings.push(Reading { sensor, depth, value, is_stuck: @is_stuck })
   :filed
 }
 
@@ -56,7 +69,8 @@ fn Model.value(self, sensor: Int, row: Int) -> Value {
   if found.is_empty() { return :missing }
   var sum = 0.0
   for reading in found { sum += F64(reading.value) }
-  :measured(F32(sum / F64(found.size)))
+  mean = F32(sum / F64(found.size))
+  if found.any(reading => reading.is_stuck) { :stuck(mean) } else { :measured(mean) }
 }
 
 // Asks for one row, and returns whether there was one.
@@ -86,16 +100,22 @@ fn compare_readings(edit aligner: Aligner, edit model: Model, value: F32) {
   }
 }
 
-// The start is shallow, so that the sensors often rise past a depth of zero.
-const start = 150
+// A metre of this cable stretches by a micrometre for each newton. The sensors start nearly a metre
+// above the probe's depth, so that they often rise past a depth of zero.
+const cable = Cable { stretch: 1_000, weight: 0 }
+const start = 1_000_000
+const least_offset = start - 150
 
 type Short = Int where 0 <= it <= 30
 type Offsets = List<Short> where 1 <= it.size <= 4
 type ShortStep = Int where 1 <= it <= 12
 type Rise = Int where -20 <= it <= 40
 
+// How much cable is wound in, and how much the tension goes up.
+data Pull { length: Rise, tension: Rise }
+
 // A sample is what a caller usually does: it moves, takes every row and reads every sensor.
-type Action = sample(Rise, u8) | move(Rise) | read(u8) | take_row
+type Action = sample(Pull, u8) | move(Pull) | read(u8) | take_row
 
 test "it agrees with a plain list of readings" (
   offsets: Offsets,
@@ -103,14 +123,22 @@ test "it agrees with a plain list of readings" (
   reversal_margin: Short,
   actions: List<Action>,
 ) {
-  cable = Cable { stretch: 200, weight: 0 }
-  settings = Settings { offsets: offsets.map(offset => offset), step, reversal_margin, cable }
-  var aligner = Aligner.new(settings, start, 0), model = Model.new(settings, start), length = start
+  settings = Settings {
+    offsets: offsets.map(offset => least_offset + offset),
+    step,
+    reversal_margin,
+    cable,
+    sticking_rise: 10,
+  }
+
+  var aligner = Aligner.new(settings, start, 0), model = Model.new(settings, start)
+  var length = start, tension = 0
   for action in actions {
-    if action is :sample(rise, _) | :move(rise) {
-      length = max(length - rise, 0)
-      aligner.move_to(length, 0)
-      model.path.push(length)
+    if action is :sample(pull, _) | :move(pull) {
+      length -= pull.length
+      tension += pull.tension
+      aligner.move_to(length, tension)
+      model.move_to(length, tension, aligner.is_stuck())
     }
 
     match action {
