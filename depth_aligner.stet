@@ -7,6 +7,7 @@ pub module
 
 must only panic explicitly
 
+import ./grid { Split, locate, row_at, split }
 import ./motion { Tracker, Winch }
 import ./ring { Ring }
 import ./units { Depth, Tension }
@@ -63,7 +64,7 @@ Problem is Shown {
   }
 }
 
-type Sensor { offset: Length, ring: Ring }
+type Sensor { offset: Split, ring: Ring }
 
 // Rows are numbered by their depth in steps, so their numbers fall as the log goes on.
 pub unique type Aligner {
@@ -75,10 +76,14 @@ pub unique type Aligner {
   // The offset of the one that passes it first.
   highest_offset: Length,
   tracker: Tracker,
+  // Where the tracker's depth is among the rows.
+  position: Split,
   // The shallowest depth that the probe has reached.
   highest: Depth,
   // The number of the row that will be released next.
   next: Int,
+  // The number of the deepest row that can't be released yet.
+  held: Int,
   is_finished: Bool = false,
 }
 
@@ -92,9 +97,13 @@ pub fn Aligner.new(settings: Settings, length: Int, tension: Int) -> Aligner fai
   // A ring has to reach from its sensor down to the margin below the lowest one.
   sensors = settings.offsets.map(offset => {
     span = offset - lowest_offset + settings.reversal_margin
-    Sensor { offset, ring: Ring.new(span.ceil_div(settings.step) + 1) }
+    Sensor {
+      offset: split(offset, settings.step),
+      ring: Ring.new(span.ceil_div(settings.step) + 1),
+    }
   })
 
+  first_row = row_at(start.length - lowest_offset + settings.reversal_margin, settings.step)
   Aligner {
     step: settings.step,
     reversal_margin: settings.reversal_margin,
@@ -102,8 +111,10 @@ pub fn Aligner.new(settings: Settings, length: Int, tension: Int) -> Aligner fai
     lowest_offset,
     highest_offset,
     tracker: Tracker.new(settings.cable, settings.sticking_rise, start),
+    position: locate(start.length, settings.step),
     highest: start.length,
-    next: row_at(start.length - lowest_offset + settings.reversal_margin, settings.step),
+    next: first_row,
+    held: first_row,
   }
 }
 
@@ -122,7 +133,9 @@ pub fn Aligner.blank_row(self) -> List<Value> { List.filled(@sensors.size, Value
 pub fn Aligner.move_to(edit self, length: Int, tension: Int) fails Problem {
   if @is_finished { fail :finished }
   @tracker.update(checked_winch(length, tension))
+  @position = locate(@tracker.depth, @step)
   @highest = min(@highest, @tracker.depth)
+  @held = row_at(@highest - @lowest_offset + @reversal_margin, @step)
 }
 
 // Files a reading at the depth where its sensor is now.
@@ -134,7 +147,7 @@ pub fn Aligner.record(edit self, sensor: Int, reading: F32) -> Filing fails Prob
   // Until those rows are taken, their slots aren't free for the new depths.
   if @has_row() { fail :rows_waiting }
 
-  ahead = @next - row_at(@tracker.depth - @sensors[sensor].offset, @step)
+  ahead = @next - @position.row_above(@sensors[sensor].offset)
   if ahead < 0 { return :too_late }
   @sensors[sensor].ring.add(ahead, reading, @is_stuck())
   :filed
@@ -154,12 +167,12 @@ pub fn Aligner.next_row(edit self, edit values: [Value]) -> Int? {
 
 // Ends the log. Since no more readings can come, next_row then releases the rest of the rows, up to
 // the shallowest that any sensor has reached.
-pub fn Aligner.finish(edit self) { @is_finished = true }
-
-fn Aligner.has_row(self) -> Bool {
-  if @is_finished { return @next >= row_at(@highest - @highest_offset, @step) }
-  @next > row_at(@highest - @lowest_offset + @reversal_margin, @step)
+pub fn Aligner.finish(edit self) {
+  @is_finished = true
+  @held = row_at(@highest - @highest_offset, @step) - 1
 }
+
+fn Aligner.has_row(self) -> Bool { @next > @held }
 
 fn checked_winch(length: Int, tension: Int) -> Winch fails Problem {
   Winch {
@@ -167,6 +180,3 @@ fn checked_winch(length: Int, tension: Int) -> Winch fails Problem {
     tension: Tension.of(tension) else fail :tension_out_of_range,
   }
 }
-
-// The number of the nearest row. A depth that's halfway between two belongs to the deeper one.
-fn row_at(depth: Int, step: Step) -> Int { (depth + step / 2).floor_div(step) }

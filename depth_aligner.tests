@@ -22,7 +22,8 @@ fn Aligner.visit(edit self, cables: [Int]) -> List<Row> {
     @move_to(cable, steady)
     rows.append(@drain())
     for index in 0..@sensors.size {
-      expect @record(index, F32(cable - @sensors[index].offset)) == :filed
+      offset = @sensors[index].offset.steps * @step + @sensors[index].offset.rest
+      expect @record(index, F32(cable - offset)) == :filed
     }
   }
 

@@ -41,6 +41,9 @@ pub fn Ring.add(edit self, ahead: Size, reading: F32, is_stuck: Bool) {
 pub fn Ring.advance(edit self) -> Cell {
   cell = replace(edit @cells[@head], Cell {})
   @head = @slot(1)
+
+  // These cells were written a probe's length ago, and have often left the cache since.
+  @cells.prefetch(@head + 16)
   cell
 }
 
