@@ -54,6 +54,9 @@ pub fn Tracker.new(cable: Cable, sticking_rise: Rise, start: Winch) -> Tracker {
 pub fn Tracker.is_stuck(self) -> Bool { @grip is :stuck(_) }
 
 pub fn Tracker.update(edit self, now: Winch) {
+  claim @depth == if @is_stuck() { old @depth } else { @cable.true_depth(@start, now) }
+  claim @cable == old @cable and @start == old @start
+
   if @next_grip(now) is some(grip) {
     @grip = grip
     @mark = now
