@@ -7,9 +7,9 @@ pub module
 
 must only panic explicitly
 
-import ./grid { Split, locate, row_at, split }
+import ./grid { Distance, Split, locate, nearest_row, row_at, split }
 import ./motion { Tracker, Winch }
-import ./ring { Ring }
+import ./ring { Cell, Ring }
 import ./units { Depth, Tension }
 
 pub const millimetre = units.millimetre
@@ -64,7 +64,7 @@ Problem is Shown {
   }
 }
 
-type Sensor { offset: Split, ring: Ring }
+type Sensor { offset: Length, split_offset: Split, ring: Ring }
 
 // Rows are numbered by their depth in steps, so their numbers fall as the log goes on.
 pub unique type Aligner {
@@ -81,11 +81,29 @@ pub unique type Aligner {
   // The shallowest depth that the probe has reached.
   highest: Depth,
   // The number of the row that will be released next.
-  next: Int,
+  next: Distance,
   // The number of the deepest row that can't be released yet.
-  held: Int,
+  held: Distance,
   is_finished: Bool = false,
 }
+  claim every sensor in @sensors {
+    @lowest_offset <= sensor.offset <= @highest_offset
+      and sensor.split_offset.is_of(sensor.offset, @step)
+      and sensor.ring.size()
+        == (sensor.offset - @lowest_offset + @reversal_margin).ceil_div(@step) + 1
+  }
+
+  claim any sensor in @sensors { sensor.offset == @lowest_offset }
+  claim any sensor in @sensors { sensor.offset == @highest_offset }
+  claim @position.is_of(@tracker.depth + @step / 2, @step) and @highest <= @tracker.depth
+  claim @held
+    == if @is_finished {
+      nearest_row(@highest - @highest_offset, @step) - 1
+    } else {
+      nearest_row(@highest - @lowest_offset + @reversal_margin, @step)
+    }
+
+  claim @held <= @next and @next * @step <= 3 * units.max_length
 
 // Starts a log with this length of cable in the well, which is taken as the probe's true depth. The
 // tension should be that of a probe that's moving freely. All of the memory is allocated here.
@@ -98,7 +116,8 @@ pub fn Aligner.new(settings: Settings, length: Int, tension: Int) -> Aligner fai
   sensors = settings.offsets.map(offset => {
     span = offset - lowest_offset + settings.reversal_margin
     Sensor {
-      offset: split(offset, settings.step),
+      offset,
+      split_offset: split(offset, settings.step),
       ring: Ring.new(span.ceil_div(settings.step) + 1),
     }
   })
@@ -136,6 +155,11 @@ pub fn Aligner.move_to(edit self, length: Int, tension: Int) fails Problem {
   @position = locate(@tracker.depth, @step)
   @highest = min(@highest, @tracker.depth)
   @held = row_at(@highest - @lowest_offset + @reversal_margin, @step)
+  proof grid.rows_keep_order(
+    @highest - @lowest_offset + @reversal_margin,
+    old @highest - @lowest_offset + @reversal_margin,
+    @step,
+  )
 }
 
 // Files a reading at the depth where its sensor is now.
@@ -147,7 +171,17 @@ pub fn Aligner.record(edit self, sensor: Int, reading: F32) -> Filing fails Prob
   // Until those rows are taken, their slots aren't free for the new depths.
   if @has_row() { fail :rows_waiting }
 
-  ahead = @next - @position.row_above(@sensors[sensor].offset)
+  spec offset = @sensors[sensor].offset
+  proof grid.row_above_is_nearest(
+    @position,
+    @sensors[sensor].split_offset,
+    @tracker.depth,
+    offset,
+    @step,
+  )
+  proof grid.rows_keep_order(@highest - offset, @tracker.depth - offset, @step)
+  proof grid.rows_in_span(@highest - offset, offset - @lowest_offset + @reversal_margin, @step)
+  ahead = @next - @position.row_above(@sensors[sensor].split_offset)
   if ahead < 0 { return :too_late }
   @sensors[sensor].ring.add(ahead, reading, @is_stuck())
   :filed
@@ -168,6 +202,11 @@ pub fn Aligner.next_row(edit self, edit values: [Value]) -> Int? {
 // Ends the log. Since no more readings can come, next_row then releases the rest of the rows, up to
 // the shallowest that any sensor has reached.
 pub fn Aligner.finish(edit self) {
+  proof grid.rows_keep_order(
+    @highest - @highest_offset,
+    @highest - @lowest_offset + @reversal_margin,
+    @step,
+  )
   @is_finished = true
   @held = row_at(@highest - @highest_offset, @step) - 1
 }

@@ -22,8 +22,7 @@ fn Aligner.visit(edit self, cables: [Int]) -> List<Row> {
     @move_to(cable, steady)
     rows.append(@drain())
     for index in 0..@sensors.size {
-      offset = @sensors[index].offset.steps * @step + @sensors[index].offset.rest
-      expect @record(index, F32(cable - offset)) == :filed
+      expect @record(index, F32(cable - @sensors[index].offset)) == :filed
     }
   }
 
