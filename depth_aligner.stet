@@ -105,9 +105,31 @@ pub unique type Aligner {
 
   claim @held <= @next and @next * @step <= 3 * units.max_length
 
+  // The probe never changes, and only next_row moves on to another row.
+  claim every pub method { @has_probe_of(old self) }
+  claim every pub method except [next_row] { @next == old @next }
+
 // Starts a log with this length of cable in the well, which is taken as the probe's true depth. The
 // tension should be that of a probe that's moving freely. All of the memory is allocated here.
 pub fn Aligner.new(settings: Settings, length: Int, tension: Int) -> Aligner fails Problem {
+  claim succeeds == (settings.offsets.size > 0 and is_in_range(length, tension))
+  claim if succeeds {
+    result.step == settings.step
+      and result.reversal_margin == settings.reversal_margin
+      and result.sensors.size == settings.offsets.size
+      and every index, offset in settings.offsets { result.sensors[index].offset == offset }
+  }
+
+  claim if succeeds {
+    result.depth() == length and result.highest == length and not result.has_row()
+  }
+
+  claim if succeeds {
+    every sensor in 0..result.sensors.size {
+      every row: Int { result.cell(sensor, row).count == 0 }
+    }
+  }
+
   lowest_offset = settings.offsets.min() else fail :no_sensors
   highest_offset = settings.offsets.max() else fail :no_sensors
   start = checked_winch(length, tension)
@@ -150,6 +172,13 @@ pub fn Aligner.blank_row(self) -> List<Value> { List.filled(@sensors.size, Value
 // Reports the length of cable that's now in the well, and its tension. Call next_row after this
 // until it returns none.
 pub fn Aligner.move_to(edit self, length: Int, tension: Int) fails Problem {
+  claim never allocates
+  claim succeeds == (not old @is_finished and is_in_range(length, tension))
+  claim if fails { identical(self, old self) }
+  claim identical(@sensors, old @sensors) and @is_finished == old @is_finished
+  claim @highest == min(old @highest, @depth())
+  claim if @is_stuck() { @depth() == (old self).depth() }
+
   if @is_finished { fail :finished }
   @tracker.update(checked_winch(length, tension))
   @position = locate(@tracker.depth, @step)
@@ -164,6 +193,30 @@ pub fn Aligner.move_to(edit self, length: Int, tension: Int) fails Problem {
 
 // Files a reading at the depth where its sensor is now.
 pub fn Aligner.record(edit self, sensor: Int, reading: F32) -> Filing fails Problem {
+  claim never allocates
+  claim succeeds
+    == (0 <= sensor < @sensors.size and reading.is_finite() and not @is_finished and not @has_row())
+  claim identical(self, Aligner { ..old self, sensors: @sensors })
+  claim if fails or result is :too_late { identical(self, old self) }
+  claim if succeeds { (result is :too_late) == (@row_of(sensor) > @next) }
+  claim if succeeds and result is :filed {
+    identical(
+      @cell(sensor, @row_of(sensor)),
+      (old self).cell(sensor, @row_of(sensor)).plus(reading, @is_stuck()),
+    )
+  }
+
+  // No other depth or sensor gets any of it.
+  claim every other in 0..@sensors.size {
+    every row: Int {
+      (other == sensor and row == @row_of(sensor))
+        or identical(@cell(other, row), (old self).cell(other, row))
+    }
+  }
+
+  // A reversal within the margin loses nothing.
+  claim if succeeds and @depth() <= @highest + @reversal_margin { result is :filed }
+
   if @is_finished { fail :finished }
   if not 0 <= sensor < @sensors.size { fail :no_such_sensor }
   if not reading.is_finite() { fail :not_finite }
@@ -191,6 +244,24 @@ pub fn Aligner.record(edit self, sensor: Int, reading: F32) -> Filing fails Prob
 // returns the row's depth, and writes what each sensor found within half a step of there.
 pub fn Aligner.next_row(edit self, edit values: [Value]) -> Int? {
   require values.size == @sensor_count()
+  claim never allocates
+  claim (result is not none)
+    == if @is_finished { @is_reached(old @next) } else { @is_cleared(old @next) }
+  claim identical(self, Aligner { ..old self, sensors: @sensors, next: @next })
+  claim if result is some(depth) {
+    depth == old @next * @step and @next == old @next - 1 and every sensor, value in values {
+      identical(value, (old self).cell(sensor, old @next).value())
+    }
+  } else {
+    identical(self, old self) and identical(values, old values)
+  }
+
+  // The rows that are left keep what they had, so none inherits the released row's readings.
+  claim every sensor in 0..@sensors.size {
+    every row: Int {
+      row > @next or identical(@cell(sensor, row), (old self).cell(sensor, row))
+    }
+  }
 
   if not @has_row() { return none }
   for index in 0..values.size { values[index] = @sensors[index].ring.advance().value() }
@@ -202,6 +273,9 @@ pub fn Aligner.next_row(edit self, edit values: [Value]) -> Int? {
 // Ends the log. Since no more readings can come, next_row then releases the rest of the rows, up to
 // the shallowest that any sensor has reached.
 pub fn Aligner.finish(edit self) {
+  claim never allocates
+  claim identical(self, Aligner { ..old self, is_finished: true, held: @held })
+
   proof grid.rows_keep_order(
     @highest - @highest_offset,
     @highest - @lowest_offset + @reversal_margin,
@@ -218,4 +292,43 @@ fn checked_winch(length: Int, tension: Int) -> Winch fails Problem {
     length: Length.of(length) else fail :length_out_of_range,
     tension: Tension.of(tension) else fail :tension_out_of_range,
   }
+}
+
+// The claims above are written in terms of these definitions.
+
+spec fn is_in_range(length: Int, tension: Int) -> Bool {
+  0 <= length <= 50_000 * metre and -500_000 <= tension <= 500_000
+}
+
+// The row that a sensor is at now.
+spec fn Aligner.row_of(self, sensor: Int) -> Int {
+  require 0 <= sensor < @sensors.size
+
+  nearest_row(@tracker.depth - @sensors[sensor].offset, @step)
+}
+
+// The readings that are held for a sensor at a row.
+spec fn Aligner.cell(self, sensor: Int, row: Int) -> Cell {
+  require 0 <= sensor < @sensors.size
+
+  @sensors[sensor].ring.at(@next - row)
+}
+
+// Whether every sensor has been more than the margin above the row's upper edge.
+spec fn Aligner.is_cleared(self, row: Int) -> Bool {
+  every sensor in @sensors {
+    2 * (row * @step - (@highest - sensor.offset) - @reversal_margin) > @step
+  }
+}
+
+// Whether some sensor has been above the row's lower edge.
+spec fn Aligner.is_reached(self, row: Int) -> Bool {
+  any sensor in @sensors { 2 * (@highest - sensor.offset - row * @step) < @step }
+}
+
+spec fn Aligner.has_probe_of(self, other: Aligner) -> Bool {
+  @step == other.step
+    and @reversal_margin == other.reversal_margin
+    and @sensors.size == other.sensors.size
+    and every index, sensor in @sensors { sensor.offset == other.sensors[index].offset }
 }
