@@ -68,7 +68,7 @@ type Sensor { offset: Length, split_offset: Split, ring: Ring }
 
 // Rows are numbered by their depth in steps, so their numbers fall as the log goes on.
 pub unique type Aligner {
-  step: Step,
+  internal readonly step: Step,
   reversal_margin: Length,
   sensors: List<Sensor>,
   // The offset of the sensor that passes each depth last.
@@ -81,7 +81,7 @@ pub unique type Aligner {
   // The shallowest depth that the probe has reached.
   highest: Depth,
   // The number of the row that will be released next.
-  next: Distance,
+  internal readonly next: Distance,
   // The number of the deepest row that can't be released yet.
   held: Distance,
   is_finished: Bool = false,
@@ -301,14 +301,14 @@ spec fn is_in_range(length: Int, tension: Int) -> Bool {
 }
 
 // The row that a sensor is at now.
-spec fn Aligner.row_of(self, sensor: Int) -> Int {
+internal spec fn Aligner.row_of(self, sensor: Int) -> Int {
   require 0 <= sensor < @sensors.size
 
   nearest_row(@tracker.depth - @sensors[sensor].offset, @step)
 }
 
 // The readings that are held for a sensor at a row.
-spec fn Aligner.cell(self, sensor: Int, row: Int) -> Cell {
+internal spec fn Aligner.cell(self, sensor: Int, row: Int) -> Cell {
   require 0 <= sensor < @sensors.size
 
   @sensors[sensor].ring.at(@next - row)

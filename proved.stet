@@ -1,0 +1,56 @@
+// Laws about any series of calls. This file is only here for its proofs, and the package's users
+// can't import it.
+import ./depth_aligner { Aligner, Value }
+
+pub type Call = move_to(Int, Int) | record(Int, F32) | next_row | finish
+
+// Returns the depth of the row that the call released, if it did. A failure is passed over, as a
+// careless caller might.
+fn make_call(edit aligner: Aligner, call: Call, edit values: [Value]) -> Int? {
+  require values.size == aligner.sensor_count()
+
+  match call {
+    :move_to(length, tension) => aligner.move_to(length, tension) catch _ {}
+    :record(sensor, reading) => _ = aligner.record(sensor, reading) catch _ { return none }
+    :next_row => return aligner.next_row(edit values)
+    :finish => aligner.finish()
+  }
+
+  none
+}
+
+// No row is repeated, left out or released out of order.
+pub fn released_depths(edit aligner: Aligner, calls: [Call]) -> List<Int> {
+  claim every index in 1..result.size { result[index] == result[index - 1] - aligner.step }
+
+  var depths = List<Int>(), values = aligner.blank_row()
+  for call in calls {
+    invariant values.size == aligner.sensor_count() and aligner.step == old aligner.step
+    invariant depths.is_empty() or depths[depths.size - 1] == (aligner.next + 1) * aligner.step
+    invariant every index in 1..depths.size { depths[index] == depths[index - 1] - aligner.step }
+
+    if make_call(edit aligner, call, edit values) is some(depth) { depths.push(depth) }
+  }
+
+  depths
+}
+
+// For as long as the probe is judged stuck, all of a sensor's readings go to the row where it was.
+pub fn while_stuck(edit aligner: Aligner, calls: [Call], sensor: Size, row: Int) {
+  require sensor < aligner.sensor_count()
+  claim if row <= aligner.next and row != (old aligner).row_of(sensor) {
+    identical(aligner.cell(sensor, row), (old aligner).cell(sensor, row))
+  }
+
+  var values = aligner.blank_row()
+  for call in calls {
+    invariant values.size == aligner.sensor_count() and sensor < values.size
+    invariant aligner.row_of(sensor) == (old aligner).row_of(sensor)
+    invariant if row <= aligner.next and row != aligner.row_of(sensor) {
+      identical(aligner.cell(sensor, row), (old aligner).cell(sensor, row))
+    }
+
+    _ = make_call(edit aligner, call, edit values)
+    if not aligner.is_stuck() { return }
+  }
+}
