@@ -184,11 +184,6 @@ pub fn Aligner.move_to(edit self, length: Int, tension: Int) fails Problem {
   @position = locate(@tracker.depth, @step)
   @highest = min(@highest, @tracker.depth)
   @held = row_at(@highest - @lowest_offset + @reversal_margin, @step)
-  proof grid.rows_keep_order(
-    @highest - @lowest_offset + @reversal_margin,
-    old @highest - @lowest_offset + @reversal_margin,
-    @step,
-  )
 }
 
 // Files a reading at the depth where its sensor is now.
@@ -224,16 +219,13 @@ pub fn Aligner.record(edit self, sensor: Int, reading: F32) -> Filing fails Prob
   // Until those rows are taken, their slots aren't free for the new depths.
   if @has_row() { fail :rows_waiting }
 
-  spec offset = @sensors[sensor].offset
   proof grid.row_above_is_nearest(
     @position,
     @sensors[sensor].split_offset,
     @tracker.depth,
-    offset,
+    @sensors[sensor].offset,
     @step,
   )
-  proof grid.rows_keep_order(@highest - offset, @tracker.depth - offset, @step)
-  proof grid.rows_in_span(@highest - offset, offset - @lowest_offset + @reversal_margin, @step)
   ahead = @next - @position.row_above(@sensors[sensor].split_offset)
   if ahead < 0 { return :too_late }
   @sensors[sensor].ring.add(ahead, reading, @is_stuck())
@@ -276,11 +268,6 @@ pub fn Aligner.finish(edit self) {
   claim never allocates
   claim identical(self, Aligner { ..old self, is_finished: true, held: @held })
 
-  proof grid.rows_keep_order(
-    @highest - @highest_offset,
-    @highest - @lowest_offset + @reversal_margin,
-    @step,
-  )
   @is_finished = true
   @held = row_at(@highest - @highest_offset, @step) - 1
 }

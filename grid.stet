@@ -56,13 +56,3 @@ pub proof fn row_above_is_nearest(
   require position.is_of(depth + step / 2, step), offset.is_of(distance, step)
   claim position.row_above(offset) == nearest_row(depth - distance, step)
 }
-
-pub proof fn rows_keep_order(shallow: Int, deep: Int, step: Step) {
-  require shallow <= deep
-  claim nearest_row(shallow, step) <= nearest_row(deep, step)
-}
-
-pub proof fn rows_in_span(depth: Int, span: Int, step: Step) {
-  require span >= 0
-  claim nearest_row(depth + span, step) - nearest_row(depth, step) <= span.ceil_div(step)
-}

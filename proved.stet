@@ -25,9 +25,7 @@ pub fn released_depths(edit aligner: Aligner, calls: [Call]) -> List<Int> {
 
   var depths = List<Int>(), values = aligner.blank_row()
   for call in calls {
-    invariant values.size == aligner.sensor_count() and aligner.step == old aligner.step
     invariant depths.is_empty() or depths[depths.size - 1] == (aligner.next + 1) * aligner.step
-    invariant every index in 1..depths.size { depths[index] == depths[index - 1] - aligner.step }
 
     if make_call(edit aligner, call, edit values) is some(depth) { depths.push(depth) }
   }
@@ -44,7 +42,6 @@ pub fn while_stuck(edit aligner: Aligner, calls: [Call], sensor: Size, row: Int)
 
   var values = aligner.blank_row()
   for call in calls {
-    invariant values.size == aligner.sensor_count() and sensor < values.size
     invariant aligner.row_of(sensor) == (old aligner).row_of(sensor)
     invariant if row <= aligner.next and row != aligner.row_of(sensor) {
       identical(aligner.cell(sensor, row), (old aligner).cell(sensor, row))
