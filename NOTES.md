@@ -12,3 +12,12 @@
 4. A depth that a sensor skipped is marked as missing. Nothing is made up, or left over from another depth.
 5. Readings taken while the probe is judged stuck are never spread across several depths.
 6. Memory is set by the probe, and doesn't grow with the well or with time.
+
+## Other rules
+- A depth that's exactly halfway between two rows belongs to the deeper one.
+- A row is cleared once a sensor is more than the margin above the row's upper edge, and stays cleared if the probe then goes back down.
+- The first row is the one at the margin below the lowest sensor, so that a reversal at the very start loses nothing. The first few rows are usually missing for that reason.
+- Rows can have negative depths, since the upper sensors may rise above the point that depth is measured from.
+- After a reversal that's longer than the margin, the upper sensors still file readings in the rows that are open.
+- Paying out cable doesn't free a stuck probe until the tension is back where it was before it rose. If the probe then sticks again, that's a new spell, whose depth is worked out afresh.
+- After `finish`, `move_to` and `record` fail with `:finished`. Calling `finish` again does nothing.

@@ -1,3 +1,72 @@
 # depth_aligner
 
-A Stet package that lines up the readings of a well probe's sensors by true depth. SPEC.md says what it's for, and NOTES.md lists its rules.
+A Stet package that lines up the readings of a well probe's sensors by true depth. The sensors pass each layer of rock at different times as the probe is pulled up. You give it their readings and the cable's length and tension, and it gives you one row for each step of depth, deepest first. It allows for changes of speed, short reversals, cable stretch and sticking.
+
+## Using it
+Add it with `stet add PATH/TO/THIS/FOLDER wells/depth_aligner`. Lengths are in micrometres, and tension is in newtons.
+
+```stet
+import wells/depth_aligner { Aligner, Cable, Settings, metre, millimetre }
+
+fn main() {
+  settings = Settings {
+    offsets: [0, 200 * millimetre],  // Sensor 1 is 20 cm above sensor 0.
+    step: 100 * millimetre,
+    reversal_margin: 100 * millimetre,
+    cable: Cable { stretch: 180, weight: 4_000 },
+    sticking_rise: 200,
+  }
+
+  var aligner = Aligner.new(settings, 1_000 * metre, 7_000)
+  var values = aligner.blank_row()
+  for sample in 0..5 {
+    aligner.move_to(1_000 * metre - sample * 100 * millimetre, 7_000)
+    while aligner.next_row(edit values) is some(depth) { Console.print("{depth} {values}") }
+    for sensor in 0..2 {
+      if aligner.record(sensor, F32(sample)) is :too_late { Log.line("a reading was lost") }
+    }
+  }
+
+  aligner.finish()
+  while aligner.next_row(edit values) is some(depth) { Console.print("{depth} {values}") }
+}
+```
+
+| Call | What it does |
+|-|-|
+| `Aligner.new(settings, length, tension)` | Starts a log, taking this length of cable as the true depth. Give the tension of a probe that's moving freely. |
+| `move_to(length, tension)` | Reports the cable that's now in the well. |
+| `next_row(edit values)` | Releases a row and returns its depth, or returns none. Call it until then after each move, or `record` fails with `:rows_waiting`. |
+| `record(sensor, reading)` | Files a reading where that sensor is now, or returns `:too_late` if that row has gone. Each sensor can be read at its own rate. |
+| `finish()` | Ends the log, so that `next_row` releases the rows that are left. |
+| `depth()`, `is_stuck()` | Say where the probe is judged to be, and whether it's judged stuck. |
+
+Each value in a row is the mean of one sensor's readings within half a step of that depth. It's `:measured(mean)`, or `:stuck(mean)` if any of them was taken while the probe was judged stuck, or `:missing` if there were none. Nothing is interpolated.
+
+demo/main.stet is a fuller program, which logs a simulated well with a reversal and a snag. Build it with `stet build demo/main.stet -o tmp/demo`, and run `tmp/demo`.
+
+## Depth and sticking
+`Cable` comes from the cable's data sheet: `stretch` in micrometres per kilometre per newton, and `weight` in newtons per kilometre in the well's fluid. Tension beyond what the cable's weight explains is turned into stretch, and added to the length. So the probe's depth stays put from the moment that it catches, before the tension has risen far enough to be sure.
+
+The probe is judged stuck once the tension has risen by `sticking_rise`, with more than half of the cable that was wound in going into stretch. Its depth is then held until the tension drops or stops rising. Set `sticking_rise` above the whole swing of the load cell's noise.
+
+Length and tension are believed as they're given, and a released row can't be recalled. So drop a sample that your telemetry knows to be bad: a false jump upward releases the rows below it, and their real readings are then `:too_late`.
+
+## Limits, memory and speed
+Lengths go up to 50 km and tension to ±500 kN, which keeps the arithmetic within 64 bits. A call fails, and changes nothing, if a length or a tension is outside that or a reading isn't finite. The settings have ranged types, so check one that comes from outside with, say, `Length.of(n)`.
+
+Each sensor's ring has about (its height above the lowest sensor + the margin) / step cells, of 17 bytes each. bench/main.stet logs 10 km with 32 sensors on a 31 m probe, which is 320 million readings and 4 million rows. That took 2 to 3 seconds on one core, and 3.5 MB. A 100 m well and a 50 km one took the same memory.
+
+## What's proved
+These hold for every probe and any series of calls. "Depth" here is the depth that the aligner has worked out.
+- Rows come out deepest first, one step apart, with none repeated or left out.
+- Until `finish`, a row is released exactly when every sensor has cleared it by the reversal margin. After it, the rows are released up to the shallowest that a sensor reached.
+- A reading is added to the row nearest its sensor's depth, and to no other. It's `:too_late` only if that row has been released or is below the start of the log, which never happens within the margin of the probe's highest point.
+- A value is `:missing` exactly when no reading was filed there, and no row inherits another's readings.
+- While the probe is judged stuck, its depth doesn't change, and all of a sensor's readings go to one row.
+- `move_to`, `record`, `next_row` and `finish` never allocate, and the rings' sizes depend only on the settings.
+- No index or sum can go out of range, short of 2^64 readings at one depth. The size of the list that's passed to `next_row` is checked on each call, and a wrong one panics.
+
+## What's only tested
+- That the depth that's worked out is the true one, and when the probe is judged stuck or free. These are tested on examples and on the simulated well, with noise, drag and a data sheet that's a fifth off. They haven't been tried on a real well's data.
+- That a value is the mean of its readings, by comparing the package with a plain version that keeps them all.
