@@ -31,8 +31,8 @@ fn Cable.true_depth(self, start: Winch, now: Winch) -> Depth {
 // How much all of the cable in the well stretches.
 fn Cable.picometres_per_newton(self, now: Winch) -> Int { now.length / millimetre * @stretch }
 
-// While the probe is stuck, this holds the tension from before it began to rise.
-type Grip = free | stuck(Tension)
+// While the probe is stuck, this holds the sample from before the tension began to rise.
+type Grip = free | stuck(Winch)
 
 // Follows the probe's depth, and holds it still while the probe is judged stuck.
 pub type Tracker {
@@ -78,10 +78,12 @@ fn Tracker.next_grip(self, now: Winch) -> Grip? {
   match @grip {
     :free => {
       if wound_in < 0 or lead <= 0 { return :free }
-      if rise >= @sticking_rise { return :stuck(@mark.tension) }
+      if rise >= @sticking_rise { return :stuck(@mark) }
     }
     :stuck(calm) => {
-      if now.tension <= calm { return :free }
+      // The pull is gone once either of these is back where it was. The tension alone wouldn't do,
+      // since the weight of the cable that's paid out can keep it up for good.
+      if now.tension <= calm.tension or now.length > calm.length { return :free }
 
       // Paying out cable lowers the tension too, but doesn't show that the probe has moved.
       if wound_in < 0 or lead > 0 { return :stuck(calm) }

@@ -77,6 +77,22 @@ test "slackening the cable doesn't free a probe until the whole pull is gone" {
   expect probe.depth == deep.length
 }
 
+test "a probe that's lowered again is free, though the cable's weight keeps the tension up" {
+  var probe = tracker()
+  expect not probe.pull(10, 0)
+  expect probe.pull(20, 300)
+  for (millimetres, newtons) in [(100, 1), (5_000, 20), (50_000, 200)] {
+    expect not probe.pull(-millimetres, newtons)
+    expect (probe.depth - (deep.length + millimetres * millimetre)).abs() <= 2 * millimetre
+  }
+}
+
+test "paying out more than was wound in frees a probe, whatever the tension" {
+  var probe = stuck_tracker()
+  expect probe.pull(0, 150)
+  expect not probe.pull(-1, 150)
+}
+
 test "noise at a standing winch changes no judgment" (seed: u64) {
   var rng = random.new(seed), free = tracker(), stuck = stuck_tracker()
   for _ in 0..2_000 {
