@@ -31,6 +31,14 @@ fn Cable.true_depth(self, start: Winch, now: Winch) -> Depth {
 // How much all of the cable in the well stretches.
 fn Cable.picometres_per_newton(self, now: Winch) -> Int { now.length / millimetre * @stretch }
 
+// All of the cable that's wound in goes into stretch if the probe is stuck, and none does if it's
+// free. This is how far the stretch is ahead of half, in picometres. Dividing the cases there
+// leaves room for a data sheet that's well off.
+fn Cable.lead(self, since: Winch, now: Winch) -> Int {
+  stretched = (now.tension - since.tension) * @picometres_per_newton(now)
+  stretched - (since.length - now.length) * picometres_per_micrometre / 2
+}
+
 // While the probe is stuck, this holds the sample from before the tension began to rise.
 type Grip = free | stuck(Winch)
 
@@ -67,27 +75,27 @@ pub fn Tracker.update(edit self, now: Winch) {
 
 // Returns the grip that the probe has now, or none if there's no reason to change it or the mark.
 fn Tracker.next_grip(self, now: Winch) -> Grip? {
-  wound_in = @mark.length - now.length
-  rise = now.tension - @mark.tension
-
-  // All of the cable that's wound in goes into stretch if the probe is stuck, and none does if it's
-  // free. This is how far the stretch is ahead of half, in picometres. Dividing the cases there
-  // leaves room for a data sheet that's well off.
-  lead = rise * @cable.picometres_per_newton(now) - wound_in * picometres_per_micrometre / 2
+  is_paid_out = now.length > @mark.length
+  lead = @cable.lead(@mark, now)
 
   match @grip {
     :free => {
-      if wound_in < 0 or lead <= 0 { return :free }
-      if rise >= @sticking_rise { return :stuck(@mark) }
+      if is_paid_out or lead <= 0 { return :free }
+      if now.tension - @mark.tension >= @sticking_rise { return :stuck(@mark) }
     }
     :stuck(calm) => {
       // The pull is gone once either of these is back where it was. The tension alone wouldn't do,
       // since the weight of the cable that's paid out can keep it up for good.
       if now.tension <= calm.tension or now.length > calm.length { return :free }
 
+      // This is measured over the whole spell, or a probe could slip a little each time that the
+      // mark moves, and never be freed.
+      allowance = @sticking_rise * @cable.picometres_per_newton(now)
+      if -@cable.lead(calm, now) >= allowance { return :free }
+
       // Paying out cable lowers the tension too, but doesn't show that the probe has moved.
-      if wound_in < 0 or lead > 0 { return :stuck(calm) }
-      if -lead >= @sticking_rise * @cable.picometres_per_newton(now) { return :free }
+      if is_paid_out or lead > 0 { return :stuck(calm) }
+      if -lead >= allowance { return :free }
     }
   }
 

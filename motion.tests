@@ -93,6 +93,22 @@ test "paying out more than was wound in frees a probe, whatever the tension" {
   expect not probe.pull(-1, 150)
 }
 
+test "a probe that slips upward each time that the cable is eased doesn't stay stuck" {
+  var probe = tracker()
+  expect probe.pull(300, 300)
+  expect probe.pull(299, 10)
+  expect probe.pull(599, 310)
+
+  // Twice the stretch of this pull and the sticking rise together is 420 mm.
+  expect not probe.pull(598, 10)
+  expect (probe.depth - (deep.length - 588 * millimetre)).abs() < 5 * millimetre
+}
+
+test "a probe that snaps free just as the winch eases off is free" {
+  var probe = stuck_tracker()
+  expect not probe.pull(999, 5)
+}
+
 test "noise at a standing winch changes no judgment" (seed: u64) {
   var rng = random.new(seed), free = tracker(), stuck = stuck_tracker()
   for _ in 0..2_000 {
