@@ -55,7 +55,9 @@ Length and tension are believed as they're given, and a released row can't be re
 ## Limits, memory and speed
 Lengths go up to 50 km and tension to ±500 kN, which keeps the arithmetic within 64 bits. A call fails, and changes nothing, if a length or a tension is outside that or a reading isn't finite. The settings have ranged types, so check one that comes from outside with, say, `Length.of(n)`.
 
-Each sensor's ring has about (its height above the lowest sensor + the margin) / step cells, of 17 bytes each. bench/main.stet logs 10 km with 32 sensors on a 31 m probe, which is 320 million readings and 4 million rows. That took 2 to 3 seconds on one core, and 3.5 MB. A 100 m well and a 50 km one took the same memory.
+Each sensor's ring has about (its height above the lowest sensor + the margin) / step cells, of 17 bytes each. `Aligner.new` fails with `:too_many_cells` if they come to more than the setting `max_cells`, which is 10 million (170 MB) unless you change it. If you raise it beyond what the machine has, running out of memory stops your program.
+
+bench/main.stet logs 10 km with 32 sensors on a 31 m probe, which is 320 million readings and 4 million rows. That took 2 to 3 seconds on one core, and 3.5 MB. A 100 m well and a 50 km one took the same memory.
 
 ## What's proved
 These hold for every probe and any series of calls. "Depth" here is the depth that the aligner has worked out.

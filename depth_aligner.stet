@@ -35,6 +35,9 @@ pub data Settings {
   // The rise in tension at which the probe is judged stuck. It has to be more than the whole swing
   // of the load cell's noise.
   sticking_rise: Rise,
+  // The most cells that the rings may have in all, so that a slip in the step or the margin is
+  // refused and doesn't use up the program's memory.
+  max_cells: Size = 10_000_000,
 }
 
 // A reading is too late if its row has been released, or is deeper than the start of the log.
@@ -43,6 +46,7 @@ pub type Filing = filed | too_late
 // A call that fails changes nothing.
 pub type Problem =
   | no_sensors
+  | too_many_cells
   | length_out_of_range
   | tension_out_of_range
   | no_such_sensor
@@ -54,6 +58,7 @@ Problem is Shown {
   fn text(self) -> Text {
     match self {
       :no_sensors => "the probe has no sensors"
+      :too_many_cells => "the probe and the margin need more than max_cells cells at this step"
       :length_out_of_range => "the cable's length isn't between 0 and 50 km"
       :tension_out_of_range => "the cable's tension isn't between -500 and 500 kN"
       :no_such_sensor => "the probe has no such sensor"
@@ -112,7 +117,14 @@ pub unique type Aligner {
 // Starts a log with this length of cable in the well, which is taken as the probe's true depth. The
 // tension should be that of a probe that's moving freely. All of the memory is allocated here.
 pub fn Aligner.new(settings: Settings, length: Int, tension: Int) -> Aligner fails Problem {
-  claim succeeds == (settings.offsets.size > 0 and is_in_range(length, tension))
+  claim succeeds
+    == (settings.offsets.min() is some(lowest)
+      and settings.cells_needed(lowest) <= settings.max_cells
+      and is_in_range(length, tension))
+  claim if succeeds {
+    result.sensors.sum(sensor => sensor.ring.size()) <= settings.max_cells
+  }
+
   claim if succeeds {
     result.step == settings.step
       and result.reversal_margin == settings.reversal_margin
@@ -134,14 +146,14 @@ pub fn Aligner.new(settings: Settings, length: Int, tension: Int) -> Aligner fai
   highest_offset = settings.offsets.max() else fail :no_sensors
   start = checked_winch(length, tension)
 
-  // A ring has to reach from its sensor down to the margin below the lowest one.
-  sensors = settings.offsets.map(offset => {
-    span = offset - lowest_offset + settings.reversal_margin
-    Sensor {
-      offset,
-      split_offset: split(offset, settings.step),
-      ring: Ring.new(span.ceil_div(settings.step) + 1),
-    }
+  cells = settings.offsets.sum(offset => i128(settings.ring_size(offset - lowest_offset)))
+  prove cells == settings.cells_needed(lowest_offset)
+  if cells > settings.max_cells { fail :too_many_cells }
+
+  sensors = settings.offsets.map(offset => Sensor {
+    offset,
+    split_offset: split(offset, settings.step),
+    ring: Ring.new(settings.ring_size(offset - lowest_offset)),
   })
 
   first_row = row_at(start.length - lowest_offset + settings.reversal_margin, settings.step)
@@ -274,6 +286,12 @@ pub fn Aligner.finish(edit self) {
 
 fn Aligner.has_row(self) -> Bool { @next > @held }
 
+// A ring has to reach from its sensor, which is this high above the lowest one, down to the margin
+// below that one.
+fn Settings.ring_size(self, height: Length) -> Int {
+  (height + @reversal_margin).ceil_div(@step) + 1
+}
+
 fn checked_winch(length: Int, tension: Int) -> Winch fails Problem {
   Winch {
     length: Length.of(length) else fail :length_out_of_range,
@@ -285,6 +303,10 @@ fn checked_winch(length: Int, tension: Int) -> Winch fails Problem {
 
 spec fn is_in_range(length: Int, tension: Int) -> Bool {
   0 <= length <= 50_000 * metre and -500_000 <= tension <= 500_000
+}
+
+spec fn Settings.cells_needed(self, lowest_offset: Int) -> Int {
+  @offsets.sum(offset => (offset - lowest_offset + @reversal_margin).ceil_div(@step) + 1)
 }
 
 // The row that a sensor is at now.

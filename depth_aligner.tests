@@ -100,6 +100,23 @@ test "bad calls are refused, and change nothing" {
   expect aligner.visit([80]).all(row => row.values == [:missing])
 }
 
+test "settings that would use up the memory are refused" {
+  huge = Settings { ..probe([0], reversal_margin: units.max_length), step: 1 }
+  expect Aligner.new(huge, 100, steady) fails :too_many_cells
+  expect Aligner.new(
+    Settings { ..probe([0, units.max_length]), step: 1 },
+    100,
+    steady,
+  ) fails :too_many_cells
+}
+
+test "the limit on cells is on all of the rings together, and the caller can set it" {
+  // These rings have 6, 3 and 4 cells.
+  settings = probe([130, 100, 101], reversal_margin: 20)
+  expect Aligner.new(Settings { ..settings, max_cells: 13 }, 500, steady) succeeds
+  expect Aligner.new(Settings { ..settings, max_cells: 12 }, 500, steady) fails :too_many_cells
+}
+
 test "finishing releases the rows that only the upper sensors have reached" {
   var aligner = Aligner.new(probe([0, 20]), 10, steady)
   expect aligner.visit([10]).is_empty()
