@@ -1,0 +1,65 @@
+// Logs the deepest well that's allowed, with rings of as many cells as the default limit allows.
+// Each sensor reads its own depth, so a reading in the wrong row would show.
+import depth_aligner { Aligner, Cable, Settings, metre, millimetre }
+
+const bottom = 50_000 * metre
+const step = 4 * millimetre
+const tension = 500_000
+
+// The two rings have 2 cells and 9,999,998.
+const height = 9_999_996 * step
+
+fn settings(upper_offset: Int) -> Settings {
+  Settings {
+    offsets: [0, upper_offset],
+    step,
+    reversal_margin: step,
+    cable: Cable { stretch: 10_000, weight: 0 },
+    sticking_rise: 200,
+  }
+}
+
+fn is_refused(upper_offset: Int) -> Bool {
+  _ = Aligner.new(settings(upper_offset), bottom, tension) catch problem {
+    return problem is :too_many_cells
+  }
+
+  false
+}
+
+// Takes the rows that are ready, and returns the depth that the next one should have.
+fn check_rows(edit aligner: Aligner, first: Int) -> Int {
+  var expected = first, values = aligner.blank_row()
+  while aligner.next_row(edit values) is some(depth) {
+    if depth != expected { panic("the row at {expected} didn't come next") }
+    for sensor, offset in [0, height] {
+      was_visited = 0 <= depth + offset <= bottom
+      if values[sensor] != if was_visited { :measured(F32(depth / step)) } else { :missing } {
+        panic("sensor {sensor} has the wrong value at {depth}")
+      }
+    }
+
+    expected -= step
+  }
+
+  expected
+}
+
+fn main() {
+  if not is_refused(height + 1) { panic("one cell too many wasn't refused") }
+
+  var aligner = Aligner.new(settings(height), bottom, tension), next = bottom + step
+  for wound_in in 0..=bottom by step {
+    length = bottom - wound_in
+    aligner.move_to(length, tension)
+    next = check_rows(edit aligner, next)
+    for sensor, offset in [0, height] {
+      if aligner.record(sensor, F32((length - offset) / step)) is :too_late {
+        panic("a reading was lost at {length}")
+      }
+    }
+  }
+
+  aligner.finish()
+  if check_rows(edit aligner, next) != -height - step { panic("the log ended at the wrong row") }
+}
