@@ -48,7 +48,11 @@ demo/main.stet is a fuller program, which logs a simulated well with a reversal 
 ## Depth and sticking
 `Cable` comes from the cable's data sheet: `stretch` in micrometres per kilometre per newton, and `weight` in newtons per kilometre in the well's fluid. Tension beyond what the cable's weight explains is turned into stretch, and added to the length. So the probe's depth stays put from the moment that it catches, before the tension has risen far enough to be sure.
 
-The probe is judged stuck once the tension has risen by `sticking_rise`, with more than half of the cable that was wound in going into stretch. Its depth is then held until the tension drops or stops rising. Set `sticking_rise` above the whole swing of the load cell's noise.
+The probe is judged stuck once the tension has risen by `sticking_rise`, with more than half of the cable that was wound in going into stretch. Its depth is then held until the tension drops or stops rising, or the cable is paid out past where the pull began. Set `sticking_rise` above the whole swing of the load cell's noise.
+
+**A probe that moves off gently travels some way before it's judged free.** Under a steady tension that's twice the stretch of `sticking_rise`, which is 216 mm for 200 N on 3 km of cable with a `stretch` of 180, and grows with depth. If the tension keeps rising as it creeps along, add the stretch of that rise. Its readings from that way go to the row where it stuck, marked `:stuck`, and the rows that it passed are `:missing`.
+
+Turning round raises the tension by twice the probe's drag while the probe stands still. If that reaches `sticking_rise`, the pick-up after a reversal is judged stuck, and costs that travel. To avoid it, set `sticking_rise` above twice the drag plus the noise.
 
 Length and tension are believed as they're given, and a released row can't be recalled. So drop a sample that your telemetry knows to be bad: a false jump upward releases the rows below it, and their real readings are then `:too_late`.
 
