@@ -1,18 +1,19 @@
 // Compares the aligner with a plain version that has no rings. That one keeps every reading for
-// good, and searches them all for each row. It takes the aligner's word for when the probe is
-// stuck.
+// good, and searches them all for each row. It has its own judge of where the probe is and
+// whether it's stuck.
 import depth_aligner { Aligner, Cable, Filing, Settings, Value }
+import ./judge { Judge }
 
 data Reading { sensor: Int, depth: Int, value: F32, is_stuck: Bool }
 
 data Model {
   settings: Settings,
+  judge: Judge,
   // Every depth that the probe has been at.
   path: List<Int>,
   readings: List<Reading> = [],
   // The depth of the deepest row that hasn't been released.
   open: Int,
-  is_stuck: Bool = false,
   is_finished: Bool = false,
 }
 
@@ -38,6 +39,7 @@ fn Model.has_row(self) -> Bool {
 fn Model.new(settings: Settings, depth: Int) -> Model {
   var model = Model {
     settings,
+    judge: Judge.new(settings, depth, 0),
     path: [depth],
     open: 100 * settings.step + 200.round_up(settings.step),
   }
@@ -46,16 +48,15 @@ fn Model.new(settings: Settings, depth: Int) -> Model {
   model
 }
 
-fn Model.move_to(edit self, length: Int, tension: Int, is_stuck: Bool) {
-  stretch = length / 1_000 * @settings.cable.stretch * tension / 1_000_000
-  @path.push(if is_stuck { @path[@path.size - 1] } else { length + stretch })
-  @is_stuck = is_stuck
+fn Model.move_to(edit self, length: Int, tension: Int) {
+  @judge.move_to(length, tension)
+  @path.push(@judge.depth())
 }
 
 fn Model.record(edit self, sensor: Int, value: F32) -> Filing {
   depth = @path[@path.size - 1] - @settings.offsets[sensor]
   if @is_below(depth, @open) { return :too_late }
-  @readings.push(Reading { sensor, depth, value, is_stuck: @is_stuck })
+  @readings.push(Reading { sensor, depth, value, is_stuck: @judge.is_stuck() })
   :filed
 }
 
@@ -138,7 +139,7 @@ test "it agrees with a plain list of readings" (
       length -= pull.length
       tension += pull.tension
       aligner.move_to(length, tension)
-      model.move_to(length, tension, aligner.is_stuck())
+      model.move_to(length, tension)
     }
 
     match action {

@@ -1,0 +1,108 @@
+// A plain version of where the probe is and whether it's stuck. It keeps every sample, shares no
+// code with the package, and is compared with it here on cables and pulls of a real size.
+import depth_aligner { Aligner, Cable, Settings, metre, millimetre }
+import random
+
+data Sample { length: Int, tension: Int }
+
+pub data Judge {
+  cable: Cable,
+  sticking_rise: Int,
+  samples: List<Sample>,
+  // The rest are positions in that list. The tension began to rise just after this one.
+  calm: Int = 0,
+  // The last at which the probe was free.
+  free: Int = 0,
+  // While it's stuck, the last at which it was being pulled harder or eased.
+  pulled: Int = 0,
+}
+
+pub fn Judge.new(settings: Settings, length: Int, tension: Int) -> Judge {
+  Judge {
+    cable: settings.cable,
+    sticking_rise: settings.sticking_rise,
+    samples: [Sample { length, tension }],
+  }
+}
+
+pub fn Judge.is_stuck(self) -> Bool { @free < @samples.size - 1 }
+
+pub fn Judge.depth(self) -> Int {
+  first = @samples[0]
+  last = @samples[@free]
+  added_weight = (last.length - first.length) * @cable.weight / (1_000 * metre)
+  last.length + @stretch(last, last.tension - first.tension - added_weight) / 1_000_000
+}
+
+// In picometres.
+fn Judge.stretch(self, at: Sample, newtons: Int) -> Int {
+  at.length / millimetre * @cable.stretch * newtons
+}
+
+// Compares the cable that was wound in since a sample with twice the stretch that it gained, had
+// the tension risen by this much more.
+fn Judge.is_mostly_stretch(self, since: Int, now: Sample, extra: Int = 0) -> Bool {
+  then = @samples[since]
+  (then.length - now.length) * 1_000_000 < 2 * @stretch(now, now.tension - then.tension + extra)
+}
+
+pub fn Judge.move_to(edit self, length: Int, tension: Int) {
+  now = Sample { length, tension }
+  position = @samples.size
+  calm = @samples[@calm]
+  is_pulling = length <= calm.length and tension > calm.tension
+
+  if @is_stuck() {
+    is_eased = length > @samples[@pulled].length
+    stays = is_pulling
+      and @is_mostly_stretch(@calm, now, @sticking_rise)
+      and (is_eased or @is_mostly_stretch(@pulled, now, @sticking_rise))
+    if is_eased or @is_mostly_stretch(@pulled, now) { @pulled = position }
+    if not stays {
+      @free = position
+      @calm = position
+    }
+  } else if not (is_pulling and @is_mostly_stretch(@calm, now)) {
+    @free = position
+    @calm = position
+  } else if tension < calm.tension + @sticking_rise {
+    @free = position
+  } else {
+    @pulled = position
+  }
+
+  @samples.push(now)
+}
+
+// At 5 km, this cable stretches by about a millimetre for each newton. Moves come in round numbers,
+// so that they often land exactly on a threshold.
+test "depth and sticking agree with a plain version" (seed: u64) {
+  var rng = random.new(seed)
+  settings = Settings {
+    offsets: [0],
+    step: metre,
+    reversal_margin: 0,
+    cable: Cable { stretch: 200, weight: each(0, 4_000) },
+    sticking_rise: 50 * (1 + rng.below(4)),
+  }
+
+  var length = 5_000 * metre, tension = 20_000, changes = 0
+  var aligner = Aligner.new(settings, length, tension), judge = Judge.new(settings, length, tension)
+  for _ in 0..1_000 {
+    length -= if rng.below(50) == 0 {
+      length - 5_000 * metre
+    } else {
+      (rng.below(9) - 3) * 50 * millimetre
+    }
+
+    tension += (rng.below(9) - 4) * 50
+    was_stuck = judge.is_stuck()
+    aligner.move_to(length, tension)
+    judge.move_to(length, tension)
+    expect aligner.is_stuck() == judge.is_stuck()
+    expect aligner.depth() == judge.depth()
+    if judge.is_stuck() != was_stuck { changes += 1 }
+  }
+
+  expect changes > 20
+}
