@@ -110,8 +110,8 @@ pub unique type Aligner {
 
   claim @held <= @next and @next * @step <= 3 * units.max_length
 
-  // The probe never changes, and only next_row moves on to another row.
-  claim every pub method { @has_probe_of(old self) }
+  // The settings and the start never change, and only next_row moves on to another row.
+  claim every pub method { @has_setup_of(old self) }
   claim every pub method except [next_row] { @next == old @next }
 
 // Starts a log with this length of cable in the well, which is taken as the probe's true depth. The
@@ -133,7 +133,17 @@ pub fn Aligner.new(settings: Settings, length: Int, tension: Int) -> Aligner fai
   }
 
   claim if succeeds {
-    result.depth() == length and result.highest == length and not result.has_row()
+    result.tracker.cable == settings.cable
+      and result.tracker.sticking_rise == settings.sticking_rise
+      and result.tracker.start.length == length
+      and result.tracker.start.tension == tension
+  }
+
+  claim if succeeds {
+    result.depth() == length
+      and result.highest == length
+      and not result.has_row()
+      and not result.is_finished
   }
 
   claim if succeeds {
@@ -190,6 +200,7 @@ pub fn Aligner.move_to(edit self, length: Int, tension: Int) fails Problem {
   claim identical(@sensors, old @sensors) and @is_finished == old @is_finished
   claim @highest == min(old @highest, @depth())
   claim if @is_stuck() { @depth() == (old self).depth() }
+  claim if succeeds and not @is_stuck() { @has_depth_of(length, tension) }
 
   if @is_finished { fail :finished }
   @tracker.update(checked_winch(length, tension))
@@ -309,6 +320,12 @@ spec fn Settings.cells_needed(self, lowest_offset: Int) -> Int {
   @offsets.sum(offset => (offset - lowest_offset + @reversal_margin).ceil_div(@step) + 1)
 }
 
+// Whether the depth is this length of cable, plus its stretch under this tension.
+spec fn Aligner.has_depth_of(self, length: Int, tension: Int) -> Bool {
+  is_in_range(length, tension)
+    and @tracker.cable.puts_probe_at(@tracker.depth, @tracker.start, Winch { length, tension })
+}
+
 // The row that a sensor is at now.
 internal spec fn Aligner.row_of(self, sensor: Int) -> Int {
   require 0 <= sensor < @sensors.size
@@ -335,9 +352,12 @@ spec fn Aligner.is_reached(self, row: Int) -> Bool {
   any sensor in @sensors { 2 * (@highest - sensor.offset - row * @step) < @step }
 }
 
-spec fn Aligner.has_probe_of(self, other: Aligner) -> Bool {
+spec fn Aligner.has_setup_of(self, other: Aligner) -> Bool {
   @step == other.step
     and @reversal_margin == other.reversal_margin
+    and @tracker.cable == other.tracker.cable
+    and @tracker.sticking_rise == other.tracker.sticking_rise
+    and @tracker.start == other.tracker.start
     and @sensors.size == other.sensors.size
     and every index, sensor in @sensors { sensor.offset == other.sensors[index].offset }
 }

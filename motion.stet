@@ -23,8 +23,14 @@ pub data Winch { length: Length, tension: Tension }
 // fall by the weight of the cable that's wound in. Any pull beyond that stretches the cable, and
 // leaves the probe deeper than the winch says.
 fn Cable.true_depth(self, start: Winch, now: Winch) -> Depth {
+  claim @puts_probe_at(result, start, now)
+
+  // With no pull beyond the cable's weight, nothing is added at all.
+  claim if @overpull_nanonewtons(start, now) == 0 { result == now.length }
+
   expected = start.tension - (start.length - now.length) * @weight / kilometre
   overpull = now.tension - expected
+  proof rounding_is_small(@overpull_nanonewtons(start, now), overpull, now.length, @stretch)
   now.length + overpull * @picometres_per_newton(now) / picometres_per_micrometre
 }
 
@@ -44,9 +50,9 @@ type Grip = free | stuck(Winch)
 
 // Follows the probe's depth, and holds it still while the probe is judged stuck.
 pub type Tracker {
-  cable: Cable,
-  sticking_rise: Rise,
-  start: Winch,
+  pub readonly cable: Cable,
+  pub readonly sticking_rise: Rise,
+  pub readonly start: Winch,
   // Changes are measured from here. It's where the tension last began to rise if the probe is free,
   // and where it last stopped rising if it's stuck. Measuring from a fixed point means that noise
   // doesn't add up, however long the winch stands still.
@@ -63,7 +69,7 @@ pub fn Tracker.is_stuck(self) -> Bool { @grip is :stuck(_) }
 
 pub fn Tracker.update(edit self, now: Winch) {
   claim @depth == if @is_stuck() { old @depth } else { @cable.true_depth(@start, now) }
-  claim @cable == old @cable and @start == old @start
+  claim @cable == old @cable and @sticking_rise == old @sticking_rise and @start == old @start
 
   if @next_grip(now) is some(grip) {
     @grip = grip
@@ -100,4 +106,40 @@ fn Tracker.next_grip(self, now: Winch) -> Grip? {
   }
 
   none
+}
+
+// The claims are written in terms of these definitions, which share nothing with the code.
+
+// The tension beyond what the start and the cable's weight explain.
+spec fn Cable.overpull_nanonewtons(self, start: Winch, now: Winch) -> Int {
+  (now.tension - start.tension) * 1_000_000_000 + (start.length - now.length) * @weight
+}
+
+// Hooke's law, with no rounding, in units of 10^-18 micrometres. The depth may be off by the
+// stretch of one newton, that of one millimetre of cable, and one micrometre.
+internal spec fn Cable.puts_probe_at(self, depth: Int, start: Winch, now: Winch) -> Bool {
+  micrometre = 1_000_000_000_000_000_000
+  overpull = @overpull_nanonewtons(start, now)
+  error = (depth - now.length) * micrometre - overpull * now.length * @stretch
+  error.abs() <= (1_000_000_000 * now.length + overpull.abs() * 1_000) * @stretch + micrometre
+}
+
+proof fn rounding_is_small(nanonewtons: Int, newtons: Int, length: Length, stretch: Stretch) {
+  require (newtons * 1_000_000_000 - nanonewtons).abs() <= 1_000_000_000
+
+  spec rounded = newtons * 1_000_000_000 * (length / 1_000 * 1_000)
+  spec bound = 1_000_000_000 * length + nanonewtons.abs() * 1_000
+  claim (rounded * stretch - nanonewtons * length * stretch).abs() <= bound * stretch
+
+  spec whole = length / 1_000 * 1_000
+  spec lost = newtons * 1_000_000_000 - nanonewtons
+  mul_monotonic(lost, 1_000_000_000, whole)
+  mul_monotonic(-lost, 1_000_000_000, whole)
+  prove (lost * whole).abs() <= 1_000_000_000 * length
+  mul_monotonic(length - whole, 1_000, nanonewtons.abs())
+  mul_nonnegative(length - whole, nanonewtons.abs())
+  prove (nanonewtons * (length - whole)).abs() <= nanonewtons.abs() * 1_000
+  prove rounded - nanonewtons * length == lost * whole - nanonewtons * (length - whole)
+  mul_monotonic(rounded - nanonewtons * length, bound, stretch)
+  mul_monotonic(nanonewtons * length - rounded, bound, stretch)
 }
