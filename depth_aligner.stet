@@ -137,6 +137,7 @@ pub fn Aligner.new(settings: Settings, length: Int, tension: Int) -> Aligner fai
       and result.tracker.sticking_rise == settings.sticking_rise
       and result.tracker.start.length == length
       and result.tracker.start.tension == tension
+      and result.tracker.is_calm_at(result.tracker.start)
   }
 
   claim if succeeds {
@@ -201,6 +202,7 @@ pub fn Aligner.move_to(edit self, length: Int, tension: Int) fails Problem {
   claim @highest == min(old @highest, @depth())
   claim if @is_stuck() { @depth() == (old self).depth() }
   claim if succeeds and not @is_stuck() { @has_depth_of(length, tension) }
+  claim if succeeds { @has_grip_after(old self, length, tension) }
 
   if @is_finished { fail :finished }
   @tracker.update(checked_winch(length, tension))
@@ -324,6 +326,11 @@ spec fn Settings.cells_needed(self, lowest_offset: Int) -> Int {
 spec fn Aligner.has_depth_of(self, length: Int, tension: Int) -> Bool {
   is_in_range(length, tension)
     and @tracker.cable.puts_probe_at(@tracker.depth, @tracker.start, Winch { length, tension })
+}
+
+// Whether the probe is judged stuck or free as the rule says, after this move.
+spec fn Aligner.has_grip_after(self, before: Aligner, length: Int, tension: Int) -> Bool {
+  is_in_range(length, tension) and @tracker.follows_from(before.tracker, Winch { length, tension })
 }
 
 // The row that a sensor is at now.

@@ -62,13 +62,20 @@ pub type Tracker {
 }
 
 pub fn Tracker.new(cable: Cable, sticking_rise: Rise, start: Winch) -> Tracker {
+  claim result.is_calm_at(start)
+
   Tracker { cable, sticking_rise, start, mark: start, depth: start.length }
 }
 
-pub fn Tracker.is_stuck(self) -> Bool { @grip is :stuck(_) }
+pub fn Tracker.is_stuck(self) -> Bool {
+  claim result == (@grip is not :free)
+
+  @grip is :stuck(_)
+}
 
 pub fn Tracker.update(edit self, now: Winch) {
   claim @depth == if @is_stuck() { old @depth } else { @cable.true_depth(@start, now) }
+  claim @follows_from(old self, now)
   claim @cable == old @cable and @sticking_rise == old @sticking_rise and @start == old @start
 
   if @next_grip(now) is some(grip) {
@@ -122,6 +129,49 @@ internal spec fn Cable.puts_probe_at(self, depth: Int, start: Winch, now: Winch)
   overpull = @overpull_nanonewtons(start, now)
   error = (depth - now.length) * micrometre - overpull * now.length * @stretch
   error.abs() <= (1_000_000_000 * now.length + overpull.abs() * 1_000) * @stretch + micrometre
+}
+
+// Whether the cable that's been wound in is less than twice the stretch of this many newtons.
+internal spec fn Cable.can_absorb(self, since: Winch, now: Winch, newtons: Int) -> Bool {
+  (since.length - now.length) * 1_000_000 < 2 * newtons * (now.length / 1_000 * @stretch)
+}
+
+// Whether the tension has risen, with more than half of any cable that was wound in going into
+// stretch, and none paid out.
+internal spec fn Cable.is_pulled(self, since: Winch, now: Winch) -> Bool {
+  now.length <= since.length and @can_absorb(since, now, now.tension - since.tension)
+}
+
+// Whether the probe is free, and a rise in tension would be measured from this sample.
+internal spec fn Tracker.is_calm_at(self, sample: Winch) -> Bool {
+  @grip is :free and @mark == sample
+}
+
+// The whole rule for when the probe is judged stuck and free.
+internal spec fn Tracker.follows_from(self, before: Tracker, now: Winch) -> Bool {
+  mark = before.mark
+  match before.grip {
+    :free => if not @cable.is_pulled(mark, now) {
+      @is_calm_at(now)
+    } else if now.tension - mark.tension < @sticking_rise {
+      @is_calm_at(mark)
+    } else {
+      @grip == :stuck(mark) and @mark == now
+    }
+    :stuck(calm) => {
+      is_eased = now.length > mark.length
+      stays_stuck = now.tension > calm.tension
+        and now.length <= calm.length
+        and @cable.can_absorb(calm, now, now.tension - calm.tension + @sticking_rise)
+        and (is_eased or @cable.can_absorb(mark, now, now.tension - mark.tension + @sticking_rise))
+      if stays_stuck {
+        @grip == :stuck(calm)
+          and @mark == if is_eased or @cable.is_pulled(mark, now) { now } else { mark }
+      } else {
+        @is_calm_at(now)
+      }
+    }
+  }
 }
 
 proof fn rounding_is_small(nanonewtons: Int, newtons: Int, length: Length, stretch: Stretch) {
