@@ -80,7 +80,7 @@ pub unique type Aligner {
   lowest_offset: Length,
   // The offset of the one that passes it first.
   highest_offset: Length,
-  tracker: Tracker,
+  internal readonly tracker: Tracker,
   // Where the tracker's depth is among the rows.
   position: Split,
   // The shallowest depth that the probe has reached.

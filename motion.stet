@@ -46,7 +46,7 @@ fn Cable.lead(self, since: Winch, now: Winch) -> Int {
 }
 
 // While the probe is stuck, this holds the sample from before the tension began to rise.
-type Grip = free | stuck(Winch)
+pub type Grip = free | stuck(Winch)
 
 // Follows the probe's depth, and holds it still while the probe is judged stuck.
 pub type Tracker {
@@ -56,8 +56,8 @@ pub type Tracker {
   // Changes are measured from here. It's where the tension last began to rise if the probe is free,
   // and where it last stopped rising if it's stuck. Measuring from a fixed point means that noise
   // doesn't add up, however long the winch stands still.
-  mark: Winch,
-  grip: Grip = :free,
+  internal readonly mark: Winch,
+  internal readonly grip: Grip = :free,
   pub readonly depth: Depth,
 }
 
@@ -131,9 +131,14 @@ internal spec fn Cable.puts_probe_at(self, depth: Int, start: Winch, now: Winch)
   error.abs() <= (1_000_000_000 * now.length + overpull.abs() * 1_000) * @stretch + micrometre
 }
 
+// The picometres that all of the cable in the well stretches for this many newtons.
+internal spec fn Cable.stretch_of(self, newtons: Int, at: Winch) -> Int {
+  newtons * (at.length / 1_000 * @stretch)
+}
+
 // Whether the cable that's been wound in is less than twice the stretch of this many newtons.
 internal spec fn Cable.can_absorb(self, since: Winch, now: Winch, newtons: Int) -> Bool {
-  (since.length - now.length) * 1_000_000 < 2 * newtons * (now.length / 1_000 * @stretch)
+  (since.length - now.length) * 1_000_000 < 2 * @stretch_of(newtons, now)
 }
 
 // Whether the tension has risen, with more than half of any cable that was wound in going into

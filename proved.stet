@@ -1,6 +1,7 @@
 // Laws about any series of calls. This file is only here for its proofs, and the package's users
 // can't import it.
 import ./depth_aligner { Aligner, Value }
+import ./motion { Winch }
 
 pub type Call = move_to(Int, Int) | record(Int, F32) | next_row | finish
 
@@ -49,5 +50,51 @@ pub fn while_stuck(edit aligner: Aligner, calls: [Call], sensor: Size, row: Int)
 
     _ = make_call(edit aligner, call, edit values)
     if not aligner.is_stuck() { return }
+  }
+}
+
+// A probe is never judged stuck unless the tension has risen by the sticking rise. So neither noise
+// nor a steady pull can hold its depth. The first sample is the one that the aligner is at.
+pub fn without_a_rise(edit aligner: Aligner, samples: [Winch]) {
+  proved require samples.size > 0 and aligner.tracker.is_calm_at(samples[0])
+  proved require every later in 0..samples.size {
+    every earlier in 0..later {
+      samples[later].tension < samples[earlier].tension + aligner.tracker.sticking_rise
+    }
+  }
+
+  claim not aligner.is_stuck()
+
+  for index in 1..samples.size {
+    invariant any earlier in 0..index { aligner.tracker.is_calm_at(samples[earlier]) }
+
+    aligner.move_to(samples[index].length, samples[index].tension)
+  }
+}
+
+// A snagged probe is judged stuck as soon as the tension has risen by the sticking rise, and for as
+// long as it goes on rising. The first sample is the one that the aligner is at.
+pub fn on_a_snag(edit aligner: Aligner, samples: [Winch]) {
+  spec cable = old aligner.tracker.cable
+  spec enough = old aligner.tracker.sticking_rise
+  proved require samples.size > 0 and aligner.tracker.is_calm_at(samples[0])
+  proved require every index in 1..samples.size {
+    aligner.tracker.cable.is_pulled(samples[0], samples[index])
+      and aligner.tracker.cable.is_pulled(samples[index - 1], samples[index])
+  }
+
+  claim if succeeds {
+    aligner.is_stuck() == (samples[samples.size - 1].tension >= samples[0].tension + enough)
+  }
+
+  for index in 1..samples.size {
+    invariant aligner.tracker.cable == cable and aligner.tracker.sticking_rise == enough
+    invariant if samples[index - 1].tension >= samples[0].tension + enough {
+      aligner.tracker.grip == :stuck(samples[0]) and aligner.tracker.mark == samples[index - 1]
+    } else {
+      aligner.tracker.is_calm_at(samples[0])
+    }
+
+    aligner.move_to(samples[index].length, samples[index].tension)
   }
 }
