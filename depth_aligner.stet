@@ -89,7 +89,7 @@ pub unique type Aligner {
   internal readonly next: Distance,
   // The number of the deepest row that can't be released yet.
   held: Distance,
-  is_finished: Bool = false,
+  internal readonly is_finished: Bool = false,
 }
   claim every sensor in @sensors {
     @lowest_offset <= sensor.offset <= @highest_offset

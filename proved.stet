@@ -1,7 +1,7 @@
 // Laws about any series of calls. This file is only here for its proofs, and the package's users
 // can't import it.
 import ./depth_aligner { Aligner, Value }
-import ./motion { Winch }
+import ./motion { Cable, Rise, Winch }
 
 pub type Call = move_to(Int, Int) | record(Int, F32) | next_row | finish
 
@@ -83,6 +83,7 @@ pub fn on_a_snag(edit aligner: Aligner, samples: [Winch]) {
       and aligner.tracker.cable.is_pulled(samples[index - 1], samples[index])
   }
 
+  claim succeeds or aligner.is_finished
   claim if succeeds {
     aligner.is_stuck() == (samples[samples.size - 1].tension >= samples[0].tension + enough)
   }
@@ -96,5 +97,111 @@ pub fn on_a_snag(edit aligner: Aligner, samples: [Winch]) {
     }
 
     aligner.move_to(samples[index].length, samples[index].tension)
+  }
+}
+
+// Once the tension stops rising, the probe is freed by the time that twice the stretch of the
+// sticking rise has been wound in. Returns whether it was free after any of these moves.
+pub fn moving_on(edit aligner: Aligner, peak: Winch, samples: [Winch]) -> Bool {
+  spec cable = old aligner.tracker.cable
+  spec enough = old aligner.tracker.sticking_rise
+  proved require every sample in samples {
+    sample.length <= peak.length and sample.tension <= peak.tension
+  }
+
+  claim succeeds or aligner.is_finished
+  claim if succeeds {
+    result or every sample in samples { cable.can_absorb(peak, sample, enough) }
+  }
+
+  aligner.move_to(peak.length, peak.tension)
+  if not aligner.is_stuck() { return true }
+
+  spec mark = aligner.tracker.mark
+  for index, sample in samples {
+    invariant aligner.tracker.cable == cable and aligner.tracker.sticking_rise == enough
+    invariant aligner.is_stuck() and aligner.tracker.mark == mark
+    invariant every done in samples[..index] { cable.can_absorb(peak, done, enough) }
+
+    proof less_cable_stretches_less(cable, mark, peak, sample)
+    aligner.move_to(sample.length, sample.tension)
+    if not aligner.is_stuck() { return true }
+  }
+
+  false
+}
+
+// Whatever the winch does, a probe only stays judged stuck while the cable's length is close to
+// what it was when the probe was last free. Returns how many of the samples it was stuck for.
+pub fn one_spell(edit aligner: Aligner, last_free: Winch, samples: [Winch]) -> Size {
+  spec cable = old aligner.tracker.cable
+  spec enough = old aligner.tracker.sticking_rise
+  claim succeeds or aligner.is_finished
+  claim if succeeds {
+    result <= samples.size
+      and every sample in samples[..result] { is_within_stretch(cable, enough, last_free, sample) }
+  }
+
+  aligner.move_to(last_free.length, last_free.tension)
+  if aligner.is_stuck() { return 0 }
+
+  spec calm = aligner.tracker.mark
+  for index, sample in samples {
+    invariant aligner.tracker.cable == cable and aligner.tracker.sticking_rise == enough
+    invariant if index == 0 {
+      aligner.tracker.is_calm_at(calm)
+    } else {
+      aligner.tracker.grip == :stuck(calm)
+    }
+
+    invariant every done in samples[..index] { is_within_stretch(cable, enough, last_free, done) }
+
+    aligner.move_to(sample.length, sample.tension)
+    if not aligner.is_stuck() { return index }
+    proof calm_is_near_last_free(cable, enough, calm, last_free, sample)
+  }
+
+  samples.size
+}
+
+// The cable is longer by no more than twice the stretch of the sticking rise. It's shorter by less
+// than twice the stretch of the added tension and two sticking rises.
+spec fn is_within_stretch(cable: Cable, sticking_rise: Int, since: Winch, now: Winch) -> Bool {
+  (now.length - since.length) * 1_000_000 <= 2 * cable.stretch_of(sticking_rise, since)
+    and cable.can_absorb(since, now, now.tension - since.tension + 2 * sticking_rise)
+}
+
+proof fn calm_is_near_last_free(
+  cable: Cable,
+  enough: Rise,
+  calm: Winch,
+  last_free: Winch,
+  now: Winch,
+) {
+  require last_free == calm
+    or (cable.is_pulled(calm, last_free) and last_free.tension < calm.tension + enough)
+  require now.length <= calm.length
+  require cable.is_pulled(calm, now)
+    or cable.can_absorb(calm, now, now.tension - calm.tension + enough)
+  claim is_within_stretch(cable, enough, last_free, now)
+
+  mul_monotonic(last_free.tension - calm.tension, enough, last_free.length / 1_000 * cable.stretch)
+  mul_monotonic(last_free.tension - calm.tension, enough, now.length / 1_000 * cable.stretch)
+  mul_nonnegative(enough, now.length / 1_000 * cable.stretch)
+}
+
+proof fn less_cable_stretches_less(cable: Cable, mark: Winch, peak: Winch, now: Winch) {
+  require peak.length <= mark.length and not cable.is_pulled(mark, peak)
+  require now.length <= peak.length and now.tension <= peak.tension
+  claim 2 * cable.stretch_of(now.tension - mark.tension, now)
+    <= (mark.length - peak.length) * 1_000_000
+
+  mul_monotonic(now.length / 1_000, peak.length / 1_000, cable.stretch)
+  spec stiffness = now.length / 1_000 * cable.stretch
+  mul_monotonic(now.tension - mark.tension, peak.tension - mark.tension, stiffness)
+  if peak.tension >= mark.tension {
+    mul_monotonic(stiffness, peak.length / 1_000 * cable.stretch, peak.tension - mark.tension)
+  } else {
+    mul_nonnegative(mark.tension - peak.tension, stiffness)
   }
 }

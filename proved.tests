@@ -1,0 +1,44 @@
+// A law says nothing if no samples can meet its conditions, so each is run on some that do.
+import ./depth_aligner { Settings, metre, millimetre }
+
+// At this depth, the cable stretches by about a millimetre for each newton.
+fn sample(millimetres: Int, newtons: Int) -> Winch {
+  Winch { length: 5_000 * metre - millimetres * millimetre, tension: 20_000 + newtons }
+}
+
+fn started() -> Aligner {
+  settings = Settings {
+    offsets: [0, 300 * millimetre],
+    step: 100 * millimetre,
+    reversal_margin: 0,
+    cable: Cable { stretch: 200, weight: 0 },
+    sticking_rise: 200,
+  }
+
+  Aligner.new(settings, sample(0, 0).length, sample(0, 0).tension)
+}
+
+test "the tension can swing by just under the sticking rise" {
+  var aligner = started()
+  without_a_rise(edit aligner, [sample(0, 0), sample(1, 199), sample(2, 0), sample(2, 199)])
+  expect not aligner.is_stuck()
+}
+
+test "a snag is judged stuck at the sticking rise" {
+  var aligner = started()
+  rise = each(199, 200, 900)
+  on_a_snag(edit aligner, [sample(0, 0), sample(100, 100), sample(rise, rise)])
+  expect aligner.is_stuck() == (rise >= 200)
+}
+
+test "a probe is held for nearly all of the travel that's allowed" {
+  var aligner = started()
+  travel = each(399, 400)
+  expect moving_on(edit aligner, sample(300, 300), [sample(300 + travel, 300)]) == (travel == 400)
+}
+
+test "a spell lasts through easing, until the cable is paid out past its start" {
+  var aligner = started()
+  samples = [sample(300, 300), sample(10, 10), sample(-1, 10)]
+  expect one_spell(edit aligner, sample(100, 100), samples) == 2
+}
