@@ -355,7 +355,7 @@ spec fn Aligner.is_cleared(self, row: Int) -> Bool {
 }
 
 // Whether some sensor has been above the row's lower edge.
-spec fn Aligner.is_reached(self, row: Int) -> Bool {
+internal spec fn Aligner.is_reached(self, row: Int) -> Bool {
   any sensor in @sensors { 2 * (@highest - sensor.offset - row * @step) < @step }
 }
 

@@ -34,6 +34,49 @@ pub fn released_depths(edit aligner: Aligner, calls: [Call]) -> List<Int> {
   depths
 }
 
+// A reading that's filed is never lost, whatever calls follow: its row comes out with a value for
+// its sensor, at the latest when the log is finished. Returns the depths that had one.
+pub fn after_filing(
+  edit aligner: Aligner,
+  sensor: Size,
+  reading: F32,
+  calls: [Call],
+) -> List<Int>? {
+  require sensor < aligner.sensor_count()
+  spec row = (old aligner).row_of(sensor)
+  spec wanted = row * old aligner.step
+  claim if succeeds and row <= old aligner.next { result is some(depths) and depths.has(wanted) }
+
+  if aligner.record(sensor, reading) is :too_late { return none }
+
+  var depths = List<Int>(), values = aligner.blank_row()
+  for call in calls {
+    invariant aligner.step == old aligner.step
+    invariant depths.has(wanted) or is_waiting(aligner, sensor, row)
+
+    if make_call(edit aligner, call, edit values) is some(depth)
+        and values[sensor] is not :missing {
+      depths.push(depth)
+    }
+  }
+
+  aligner.finish()
+  loop {
+    invariant aligner.step == old aligner.step and aligner.is_finished
+    invariant depths.has(wanted) or is_waiting(aligner, sensor, row)
+
+    depth = aligner.next_row(edit values) else return depths
+    if values[sensor] is not :missing { depths.push(depth) }
+  }
+}
+
+spec fn is_waiting(aligner: Aligner, sensor: Size, row: Int) -> Bool {
+  sensor < aligner.sensor_count()
+    and row <= aligner.next
+    and aligner.is_reached(row)
+    and aligner.cell(sensor, row).count > 0
+}
+
 // For as long as the probe is judged stuck, all of a sensor's readings go to the row where it was.
 pub fn while_stuck(edit aligner: Aligner, calls: [Call], sensor: Size, row: Int) {
   require sensor < aligner.sensor_count()

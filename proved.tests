@@ -42,3 +42,10 @@ test "a spell lasts through easing, until the cable is paid out past its start" 
   samples = [sample(300, 300), sample(10, 10), sample(-1, 10)]
   expect one_spell(edit aligner, sample(100, 100), samples) == 2
 }
+
+test "a reading comes out during the log, or when it's finished" {
+  var aligner = started()
+  moved = sample(each(0, 1_000), 0)
+  calls: List<Call> = [:move_to(moved.length, moved.tension)] + List.filled(5, Call.next_row)
+  expect after_filing(edit aligner, 1, 7.0, calls) == [5_000 * metre - 300 * millimetre]
+}

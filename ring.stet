@@ -10,6 +10,7 @@ pub data Cell { sum: F64 = 0.0, count: u64 = 0, was_stuck: Bool = false }
 
 pub fn Cell.plus(self, reading: F32, is_stuck: Bool) -> Cell {
   claim result.count == @count + 1 and result.was_stuck == (@was_stuck or is_stuck)
+  claim identical(result.sum, @sum + F64(reading))
 
   var cell = Cell { ..self, sum: @sum + F64(reading), was_stuck: @was_stuck or is_stuck }
   cell.count += 1
@@ -19,6 +20,7 @@ pub fn Cell.plus(self, reading: F32, is_stuck: Bool) -> Cell {
 pub fn Cell.value(self) -> Value {
   claim (result is :missing) == (@count == 0)
   claim (result is :stuck(_)) == (@count > 0 and @was_stuck)
+  claim if result is :measured(mean) | :stuck(mean) { identical(mean, F32(@sum / F64(@count))) }
 
   if @count == 0 { return :missing }
   mean = F32(@sum / F64(@count))
