@@ -64,15 +64,34 @@ Each sensor's ring has about (its height above the lowest sensor + the margin) /
 bench/main.stet logs 10 km with 32 sensors on a 31 m probe, which is 320 million readings and 4 million rows. That took 2 to 3 seconds on one core, and 3.5 MB. A 100 m well and a 50 km one took the same memory.
 
 ## What's proved
-These hold for every probe and any series of calls. "Depth" here is the depth that the aligner has worked out.
+These hold for every probe and any series of calls. "Depth" here is the depth that the aligner has worked out, and "stretch" is what the `Cable` that you gave says.
+
+**Rows and readings**
 - Rows come out deepest first, one step apart, with none repeated or left out.
 - Until `finish`, a row is released exactly when every sensor has cleared it by the reversal margin. After it, the rows are released up to the shallowest that a sensor reached.
 - A reading is added to the row nearest its sensor's depth, and to no other. It's `:too_late` only if that row has been released or is below the start of the log, which never happens within the margin of the probe's highest point.
-- A value is `:missing` exactly when no reading was filed there, and no row inherits another's readings.
+- Once a reading is filed, its row comes out with a value for that sensor, at the latest when you take the rows after `finish`.
+- A value is `:missing` exactly when no reading was filed there, and no row inherits another's readings. Any other value is the running F64 sum of its readings divided by their count, and is `:stuck` exactly when one was taken while the probe was judged stuck.
+
+**Depth and sticking**
+- After a move that leaves the probe judged free, its depth is the length that you gave plus the stretch from the tension that you gave, less what the start and the cable's weight explain. Rounding costs at most a micrometre, plus the stretch of one newton and of one millimetre of cable.
 - While the probe is judged stuck, its depth doesn't change, and all of a sensor's readings go to one row.
+- Each move judges the probe stuck or free exactly as `Tracker.follows_from` in motion.stet says. The next four follow from that.
+- A free probe is never judged stuck unless the tension has risen by `sticking_rise`.
+- If the tension goes on rising, and over half of the cable that's wound in goes into stretch, both at each sample and since the rise began, the probe is judged stuck from the first sample that's `sticking_rise` higher.
+- If the tension then rises no further and the winch goes on winding in, the probe is freed within twice the stretch of `sticking_rise`.
+- Whatever the winch does, the probe is only judged stuck while the cable is near the length that it had when the probe was last free. It's longer by at most twice the stretch of `sticking_rise`, and shorter by less than twice the stretch of (the tension that's been added + 2 × `sticking_rise`).
+
+**Memory and failures**
+- `Aligner.new` succeeds exactly when there's a sensor, the length and tension are in range, and the rings fit in `max_cells`. That assumes that the machine has the memory for them.
 - `move_to`, `record`, `next_row` and `finish` never allocate, and the rings' sizes depend only on the settings.
-- No index or sum can go out of range, short of 2^64 readings at one depth. The size of the list that's passed to `next_row` is checked on each call, and a wrong one panics.
+- No index or sum can go out of range, short of 2^64 readings at one depth.
+
+## What's checked at run time
+The size of the list that's passed to `next_row` is checked on each call, and a wrong one panics.
 
 ## What's only tested
-- That the depth that's worked out is the true one, and when the probe is judged stuck or free. These are tested on examples and on the simulated well, with noise, drag and a data sheet that's a fifth off. They haven't been tried on a real well's data.
-- That a value is the mean of its readings, by comparing the package with a plain version that keeps them all.
+- That a real probe is where the aligner says, and how far it really travels while its depth is held. The proofs stop at the length, the tension and the data sheet. The rest is tested on the simulated well, with noise, light and heavy drag, and a data sheet that's a fifth off. That well follows the same physics as the code, and no real well's data has been tried.
+- Which `Problem` a refused call fails with.
+
+The package is also compared with a plain version in tests/, which keeps every reading and judges depth and sticking for itself. test/largest.stet logs a 50 km well with 10 million cells. The times, and the bytes that a cell takes, were measured by hand.
