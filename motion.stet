@@ -188,13 +188,10 @@ proof fn rounding_is_small(nanonewtons: Int, newtons: Int, length: Length, stret
 
   spec whole = length / 1_000 * 1_000
   spec lost = newtons * 1_000_000_000 - nanonewtons
-  mul_monotonic(lost, 1_000_000_000, whole)
+
+  // The error has one part from rounding the tension, and one from rounding the length.
+  prove rounded - nanonewtons * length == lost * whole - nanonewtons * (length - whole)
   mul_monotonic(-lost, 1_000_000_000, whole)
   prove (lost * whole).abs() <= 1_000_000_000 * length
-  mul_monotonic(length - whole, 1_000, nanonewtons.abs())
   mul_nonnegative(length - whole, nanonewtons.abs())
-  prove (nanonewtons * (length - whole)).abs() <= nanonewtons.abs() * 1_000
-  prove rounded - nanonewtons * length == lost * whole - nanonewtons * (length - whole)
-  mul_monotonic(rounded - nanonewtons * length, bound, stretch)
-  mul_monotonic(nanonewtons * length - rounded, bound, stretch)
 }

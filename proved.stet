@@ -51,7 +51,6 @@ pub fn after_filing(
 
   var depths = List<Int>(), values = aligner.blank_row()
   for call in calls {
-    invariant aligner.step == old aligner.step
     invariant depths.has(wanted) or is_waiting(aligner, sensor, row)
 
     if make_call(edit aligner, call, edit values) is some(depth)
@@ -62,7 +61,6 @@ pub fn after_filing(
 
   aligner.finish()
   loop {
-    invariant aligner.step == old aligner.step and aligner.is_finished
     invariant depths.has(wanted) or is_waiting(aligner, sensor, row)
 
     depth = aligner.next_row(edit values) else return depths
@@ -118,7 +116,6 @@ pub fn without_a_rise(edit aligner: Aligner, samples: [Winch]) {
 // A snagged probe is judged stuck as soon as the tension has risen by the sticking rise, and for as
 // long as it goes on rising. The first sample is the one that the aligner is at.
 pub fn on_a_snag(edit aligner: Aligner, samples: [Winch]) {
-  spec cable = old aligner.tracker.cable
   spec enough = old aligner.tracker.sticking_rise
   proved require samples.size > 0 and aligner.tracker.is_calm_at(samples[0])
   proved require every index in 1..samples.size {
@@ -132,7 +129,6 @@ pub fn on_a_snag(edit aligner: Aligner, samples: [Winch]) {
   }
 
   for index in 1..samples.size {
-    invariant aligner.tracker.cable == cable and aligner.tracker.sticking_rise == enough
     invariant if samples[index - 1].tension >= samples[0].tension + enough {
       aligner.tracker.grip == :stuck(samples[0]) and aligner.tracker.mark == samples[index - 1]
     } else {
@@ -162,7 +158,6 @@ pub fn moving_on(edit aligner: Aligner, peak: Winch, samples: [Winch]) -> Bool {
 
   spec mark = aligner.tracker.mark
   for index, sample in samples {
-    invariant aligner.tracker.cable == cable and aligner.tracker.sticking_rise == enough
     invariant aligner.is_stuck() and aligner.tracker.mark == mark
     invariant every done in samples[..index] { cable.can_absorb(peak, done, enough) }
 
@@ -190,14 +185,11 @@ pub fn one_spell(edit aligner: Aligner, last_free: Winch, samples: [Winch]) -> S
 
   spec calm = aligner.tracker.mark
   for index, sample in samples {
-    invariant aligner.tracker.cable == cable and aligner.tracker.sticking_rise == enough
     invariant if index == 0 {
       aligner.tracker.is_calm_at(calm)
     } else {
       aligner.tracker.grip == :stuck(calm)
     }
-
-    invariant every done in samples[..index] { is_within_stretch(cable, enough, last_free, done) }
 
     aligner.move_to(sample.length, sample.tension)
     if not aligner.is_stuck() { return index }
@@ -227,10 +219,6 @@ proof fn calm_is_near_last_free(
   require cable.is_pulled(calm, now)
     or cable.can_absorb(calm, now, now.tension - calm.tension + enough)
   claim is_within_stretch(cable, enough, last_free, now)
-
-  mul_monotonic(last_free.tension - calm.tension, enough, last_free.length / 1_000 * cable.stretch)
-  mul_monotonic(last_free.tension - calm.tension, enough, now.length / 1_000 * cable.stretch)
-  mul_nonnegative(enough, now.length / 1_000 * cable.stretch)
 }
 
 proof fn less_cable_stretches_less(cable: Cable, mark: Winch, peak: Winch, now: Winch) {
@@ -238,13 +226,4 @@ proof fn less_cable_stretches_less(cable: Cable, mark: Winch, peak: Winch, now: 
   require now.length <= peak.length and now.tension <= peak.tension
   claim 2 * cable.stretch_of(now.tension - mark.tension, now)
     <= (mark.length - peak.length) * 1_000_000
-
-  mul_monotonic(now.length / 1_000, peak.length / 1_000, cable.stretch)
-  spec stiffness = now.length / 1_000 * cable.stretch
-  mul_monotonic(now.tension - mark.tension, peak.tension - mark.tension, stiffness)
-  if peak.tension >= mark.tension {
-    mul_monotonic(stiffness, peak.length / 1_000 * cable.stretch, peak.tension - mark.tension)
-  } else {
-    mul_nonnegative(mark.tension - peak.tension, stiffness)
-  }
 }
