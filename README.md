@@ -78,7 +78,7 @@ These hold for every probe and any series of calls. "Depth" here is the depth th
 - While the probe is judged stuck, its depth doesn't change, and all of a sensor's readings go to one row.
 - Each move judges the probe stuck or free exactly as `Tracker.follows_from` in motion.stet says. The next four follow from that.
 - A free probe is never judged stuck unless the tension has risen by `sticking_rise`.
-- If the tension goes on rising, and over half of the cable that's wound in goes into stretch, both at each sample and since the rise began, the probe is judged stuck from the first sample that's `sticking_rise` higher.
+- If the tension goes on rising with no cable paid out, and over half of the cable that's wound in goes into stretch, both at each sample and since the rise began, the probe is judged stuck from the first sample that's `sticking_rise` above where the rise began.
 - If the tension then rises no further and the winch goes on winding in, the probe is freed within twice the stretch of `sticking_rise`.
 - Whatever the winch does, the probe is only judged stuck while the cable is near the length that it had when the probe was last free. It's longer by at most twice the stretch of `sticking_rise`, and shorter by less than twice the stretch of (the tension that's been added + 2 × `sticking_rise`).
 
