@@ -194,4 +194,9 @@ proof fn rounding_is_small(nanonewtons: Int, newtons: Int, length: Length, stret
   mul_monotonic(-lost, 1_000_000_000, whole)
   prove (lost * whole).abs() <= 1_000_000_000 * length
   mul_nonnegative(length - whole, nanonewtons.abs())
+  prove (nanonewtons * (length - whole)).abs() <= nanonewtons.abs() * 1_000
+
+  // Both sides are then scaled by the stretch. Without these steps, the search is slow.
+  mul_monotonic(rounded - nanonewtons * length, bound, stretch)
+  mul_monotonic(nanonewtons * length - rounded, bound, stretch)
 }
