@@ -9,11 +9,11 @@
 ## What must always hold
 1. Each depth gets exactly one row, and rows come out in depth order.
 2. No row comes out until every sensor has cleared it by the reversal margin, so a reversal within the margin loses no reading.
-3. A reading only ever counts toward the depth where its sensor took it, which is the depth that's held if the probe is judged stuck. If that row has already gone, the caller is told.
+3. A reading only ever counts toward the depth where its sensor took it. If that row has already gone, the caller is told.
 4. A depth that a sensor skipped is marked as missing. Nothing is made up, or left over from another depth.
 5. Readings taken while the probe is judged stuck are never spread across several depths.
 6. Memory is set by the probe, and doesn't grow with the well or with time.
-7. A probe doesn't stay judged stuck through more cable, in or out, than its stretch could explain.
+7. A probe is only judged stuck while the cable, wound in or paid out, stays near the length that it had when the probe was last free. README.md gives the limits, which come from the cable's stretch.
 
 ## Other rules
 - A depth that's exactly halfway between two rows belongs to the deeper one.
