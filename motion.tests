@@ -109,6 +109,21 @@ test "a probe that snaps free just as the winch eases off is free" {
   expect not probe.pull(999, 5)
 }
 
+test "a probe that jumps is free, even if a little cable is paid out in the same sample" {
+  var probe = stuck_tracker()
+  expect not probe.pull(999, 400)
+  expect (probe.depth - (deep.length - 599 * millimetre)).abs() < 5 * millimetre
+}
+
+test "a probe that slides off while the cable is eased is soon free" {
+  var probe = stuck_tracker()
+
+  // Easing explains 1 N of the 11 that each sample loses, or 2 N if the data sheet is far off.
+  for eased in 1..=30 {
+    expect probe.pull(1_000 - eased, 1_000 - 11 * eased) == (eased < 23)
+  }
+}
+
 test "noise at a standing winch changes no judgment" (seed: u64) {
   var rng = random.new(seed), free = tracker(), stuck = stuck_tracker()
   for _ in 0..2_000 {
