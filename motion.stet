@@ -31,18 +31,20 @@ fn Cable.true_depth(self, start: Winch, now: Winch) -> Depth {
   expected = start.tension - (start.length - now.length) * @weight / kilometre
   overpull = now.tension - expected
   proof rounding_is_small(@overpull_nanonewtons(start, now), overpull, now.length, @stretch)
-  now.length + overpull * @picometres_per_newton(now) / picometres_per_micrometre
+  now.length + overpull * @picometres_per_newton(now.length) / picometres_per_micrometre
 }
 
-// How much all of the cable in the well stretches.
-fn Cable.picometres_per_newton(self, now: Winch) -> Int { now.length / millimetre * @stretch }
+// How much this length of cable stretches.
+fn Cable.picometres_per_newton(self, length: Length) -> Int { length / millimetre * @stretch }
 
 // All of the cable that's wound in goes into stretch if the probe is stuck, and none does if it's
-// free. This is how far the stretch is ahead of half, in picometres. Dividing the cases there
-// leaves room for a data sheet that's well off.
-fn Cable.lead(self, since: Winch, now: Winch) -> Int {
-  stretched = (now.tension - since.tension) * @picometres_per_newton(now)
-  stretched - (since.length - now.length) * picometres_per_micrometre / 2
+// free. Likewise, a stuck probe's cable loses as much stretch as is paid out. To leave room for a
+// data sheet that's well off, it need only gain half of the one, and may lose twice the other. This
+// is how far the stretch is ahead of that, in picometres, if it's credited with the spare newtons.
+fn Cable.lead(self, since: Winch, now: Winch, spare: Tension = 0) -> Int {
+  newtons = now.tension - since.tension + spare
+  wound_in = (since.length - now.length) * picometres_per_micrometre
+  newtons * @picometres_per_newton(min(since.length, now.length)) - min(wound_in / 2, wound_in * 2)
 }
 
 // While the probe is stuck, this holds the sample from before the tension began to rise.
@@ -54,8 +56,8 @@ pub type Tracker {
   pub readonly sticking_rise: Rise,
   pub readonly start: Winch,
   // Changes are measured from here. It's where the tension last began to rise if the probe is free,
-  // and where it last stopped rising if it's stuck. Measuring from a fixed point means that noise
-  // doesn't add up, however long the winch stands still.
+  // and where it last kept up with the winch if it's stuck. Measuring from a fixed point means that
+  // noise doesn't add up, however long the winch stands still.
   internal readonly mark: Winch,
   internal readonly grip: Grip = :free,
   pub readonly depth: Depth,
@@ -88,12 +90,11 @@ pub fn Tracker.update(edit self, now: Winch) {
 
 // Returns the grip that the probe has now, or none if there's no reason to change it or the mark.
 fn Tracker.next_grip(self, now: Winch) -> Grip? {
-  is_paid_out = now.length > @mark.length
   lead = @cable.lead(@mark, now)
 
   match @grip {
     :free => {
-      if is_paid_out or lead <= 0 { return :free }
+      if now.length > @mark.length or lead <= 0 { return :free }
       if now.tension - @mark.tension >= @sticking_rise { return :stuck(@mark) }
     }
     :stuck(calm) => {
@@ -101,18 +102,19 @@ fn Tracker.next_grip(self, now: Winch) -> Grip? {
       // since the weight of the cable that's paid out can keep it up for good.
       if now.tension <= calm.tension or now.length > calm.length { return :free }
 
-      // This is measured over the whole spell, or a probe could slip a little each time that the
-      // mark moves, and never be freed.
-      allowance = @sticking_rise * @cable.picometres_per_newton(now)
-      if -@cable.lead(calm, now) >= allowance { return :free }
-
-      // Paying out cable lowers the tension too, but doesn't show that the probe has moved.
-      if is_paid_out or lead > 0 { return :stuck(calm) }
-      if -lead >= allowance { return :free }
+      // This is measured over the whole spell too, or a probe could slip a little each time that
+      // the mark moves, and never be freed.
+      if @has_moved(@mark, now) or @has_moved(calm, now) { return :free }
+      if lead > 0 { return :stuck(calm) }
     }
   }
 
   none
+}
+
+// Whether the tension is too low for a probe that has stayed put, by more than noise could explain.
+fn Tracker.has_moved(self, since: Winch, now: Winch) -> Bool {
+  @cable.lead(since, now, spare: @sticking_rise) <= 0
 }
 
 // The claims are written in terms of these definitions, which share nothing with the code.
@@ -147,6 +149,18 @@ internal spec fn Cable.is_pulled(self, since: Winch, now: Winch) -> Bool {
   now.length <= since.length and @can_absorb(since, now, now.tension - since.tension)
 }
 
+// Whether the tension, with this many newtons added, is high enough for a probe that hasn't moved.
+// Over half of any cable that was wound in has gone into stretch. If some was paid out, less than
+// twice that much stretch has been lost.
+internal spec fn Cable.could_be_still(self, since: Winch, now: Winch, spare: Int) -> Bool {
+  if now.length <= since.length {
+    @can_absorb(since, now, now.tension - since.tension + spare)
+  } else {
+    @stretch_of(since.tension - now.tension - spare, since)
+      < (now.length - since.length) * 2_000_000
+  }
+}
+
 // Whether the probe is free, and a rise in tension would be measured from this sample.
 internal spec fn Tracker.is_calm_at(self, sample: Winch) -> Bool {
   @grip is :free and @mark == sample
@@ -164,14 +178,13 @@ internal spec fn Tracker.follows_from(self, before: Tracker, now: Winch) -> Bool
       @grip == :stuck(mark) and @mark == now
     }
     :stuck(calm) => {
-      is_eased = now.length > mark.length
       stays_stuck = now.tension > calm.tension
         and now.length <= calm.length
-        and @cable.can_absorb(calm, now, now.tension - calm.tension + @sticking_rise)
-        and (is_eased or @cable.can_absorb(mark, now, now.tension - mark.tension + @sticking_rise))
+        and @cable.could_be_still(calm, now, @sticking_rise)
+        and @cable.could_be_still(mark, now, @sticking_rise)
       if stays_stuck {
         @grip == :stuck(calm)
-          and @mark == if is_eased or @cable.is_pulled(mark, now) { now } else { mark }
+          and @mark == if @cable.could_be_still(mark, now, 0) { now } else { mark }
       } else {
         @is_calm_at(now)
       }

@@ -95,13 +95,15 @@ test "paying out more than was wound in frees a probe, whatever the tension" {
 
 test "a probe that slips upward each time that the cable is eased doesn't stay stuck" {
   var probe = tracker()
-  expect probe.pull(300, 300)
-  expect probe.pull(299, 10)
-  expect probe.pull(599, 310)
+  expect probe.pull(2_000, 2_000)
+  for slipped in 0..540 by 90 {
+    expect probe.pull(slipped + 110, 110)
+    expect probe.pull(slipped + 300, 300)
+  }
 
-  // Twice the stretch of this pull and the sticking rise together is 420 mm.
-  expect not probe.pull(598, 10)
-  expect (probe.depth - (deep.length - 588 * millimetre)).abs() < 5 * millimetre
+  // Twice the stretch of this pull and the sticking rise together is 620 mm.
+  expect not probe.pull(650, 110)
+  expect (probe.depth - (deep.length - 540 * millimetre)).abs() < 5 * millimetre
 }
 
 test "a probe that snaps free just as the winch eases off is free" {

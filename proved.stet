@@ -150,7 +150,7 @@ pub fn moving_on(edit aligner: Aligner, peak: Winch, samples: [Winch]) -> Bool {
 
   claim succeeds or aligner.is_finished
   claim if succeeds {
-    result or every sample in samples { cable.can_absorb(peak, sample, enough) }
+    result or every sample in samples { is_near_peak(cable, enough, peak, sample) }
   }
 
   aligner.move_to(peak.length, peak.tension)
@@ -159,14 +159,18 @@ pub fn moving_on(edit aligner: Aligner, peak: Winch, samples: [Winch]) -> Bool {
   spec mark = aligner.tracker.mark
   for index, sample in samples {
     invariant aligner.is_stuck() and aligner.tracker.mark == mark
-    invariant every done in samples[..index] { cable.can_absorb(peak, done, enough) }
+    invariant every done in samples[..index] { is_near_peak(cable, enough, peak, done) }
 
-    proof less_cable_stretches_less(cable, mark, peak, sample)
+    proof mark_stays_behind(cable, enough, mark, peak, sample)
     aligner.move_to(sample.length, sample.tension)
     if not aligner.is_stuck() { return true }
   }
 
   false
+}
+
+spec fn is_near_peak(cable: Cable, sticking_rise: Int, peak: Winch, now: Winch) -> Bool {
+  (peak.length - now.length) * 1_000_000 < 2 * cable.stretch_of(sticking_rise, peak)
 }
 
 // Whatever the winch does, a probe only stays judged stuck while the cable's length is close to
@@ -219,6 +223,27 @@ proof fn calm_is_near_last_free(
   require cable.is_pulled(calm, now)
     or cable.can_absorb(calm, now, now.tension - calm.tension + enough)
   claim is_within_stretch(cable, enough, last_free, now)
+}
+
+proof fn mark_stays_behind(cable: Cable, enough: Rise, mark: Winch, peak: Winch, now: Winch) {
+  require not cable.could_be_still(mark, peak, 0)
+  require now.length <= peak.length and now.tension <= peak.tension
+  claim not cable.could_be_still(mark, now, 0)
+  claim if cable.could_be_still(mark, now, enough) { is_near_peak(cable, enough, peak, now) }
+
+  if peak.length <= mark.length {
+    less_cable_stretches_less(cable, mark, peak, now)
+    prove cable.stretch_of(enough, now) <= cable.stretch_of(enough, peak)
+  } else {
+    spec left = enough + now.tension - mark.tension
+    prove if now.length <= mark.length and left >= 0 {
+      cable.stretch_of(left, now) <= cable.stretch_of(left, mark)
+    }
+
+    prove cable.stretch_of(enough, mark) <= cable.stretch_of(enough, peak)
+    prove cable.stretch_of(mark.tension - peak.tension, mark)
+      <= cable.stretch_of(mark.tension - now.tension, mark)
+  }
 }
 
 proof fn less_cable_stretches_less(cable: Cable, mark: Winch, peak: Winch, now: Winch) {

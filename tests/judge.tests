@@ -13,7 +13,7 @@ pub data Judge {
   calm: Int = 0,
   // The last at which the probe was free.
   free: Int = 0,
-  // While it's stuck, the last at which it was being pulled harder or eased.
+  // While it's stuck, the last at which the tension kept up with the winch.
   pulled: Int = 0,
 }
 
@@ -46,6 +46,14 @@ fn Judge.is_mostly_stretch(self, since: Int, now: Sample, extra: Int = 0) -> Boo
   (then.length - now.length) * 1_000_000 < 2 * @stretch(now, now.tension - then.tension + extra)
 }
 
+// The same if cable was wound in. If it was paid out, twice that much stretch may be lost.
+fn Judge.keeps_up(self, since: Int, now: Sample, extra: Int = 0) -> Bool {
+  then = @samples[since]
+  paid_out = now.length - then.length
+  if paid_out <= 0 { return @is_mostly_stretch(since, now, extra) }
+  @stretch(then, then.tension - now.tension - extra) < 2 * paid_out * 1_000_000
+}
+
 pub fn Judge.move_to(edit self, length: Int, tension: Int) {
   now = Sample { length, tension }
   position = @samples.size
@@ -53,11 +61,8 @@ pub fn Judge.move_to(edit self, length: Int, tension: Int) {
   is_pulling = length <= calm.length and tension > calm.tension
 
   if @is_stuck() {
-    is_eased = length > @samples[@pulled].length
-    stays = is_pulling
-      and @is_mostly_stretch(@calm, now, @sticking_rise)
-      and (is_eased or @is_mostly_stretch(@pulled, now, @sticking_rise))
-    if is_eased or @is_mostly_stretch(@pulled, now) { @pulled = position }
+    stays = is_pulling and [@calm, @pulled].all(since => @keeps_up(since, now, @sticking_rise))
+    if @keeps_up(@pulled, now) { @pulled = position }
     if not stays {
       @free = position
       @calm = position
