@@ -126,6 +126,18 @@ test "a probe that slides off while the cable is eased is soon free" {
   }
 }
 
+test "a probe that's worked loose a little at each pull is freed as soon as one that's not eased" {
+  var probe = stuck_tracker()
+  for gained in 90..400 by 90 {
+    expect probe.pull(1_000 + gained, 1_000)
+    expect probe.pull(700 + gained, 700)
+    expect probe.pull(1_000 + gained, 1_000)
+  }
+
+  expect not probe.pull(1_400, 1_000)
+  expect (probe.depth - (deep.length - 400 * millimetre)).abs() < 10 * millimetre
+}
+
 test "noise at a standing winch changes no judgment" (seed: u64) {
   var rng = random.new(seed), free = tracker(), stuck = stuck_tracker()
   for _ in 0..2_000 {
