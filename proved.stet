@@ -173,6 +173,39 @@ spec fn is_near_peak(cable: Cable, sticking_rise: Int, peak: Winch, now: Winch) 
   (peak.length - now.length) * 1_000_000 < 2 * cable.stretch_of(sticking_rise, peak)
 }
 
+// From the hardest pull so far until there's a harder one, a probe only stays judged stuck while
+// the tension is high enough for one that hasn't moved since, however the cable is eased and pulled
+// in between. Returns how many of the later samples it was stuck for.
+pub fn after_hardest_pull(
+  edit aligner: Aligner,
+  earlier: [Winch],
+  hardest: Winch,
+  later: [Winch],
+) -> Size {
+  spec cable = old aligner.tracker.cable
+  spec enough = old aligner.tracker.sticking_rise
+  proved require not aligner.is_stuck()
+  proved require every sample in earlier { aligner.tracker.cable.is_pulled(sample, hardest) }
+  proved require every sample in later { not aligner.tracker.cable.is_pulled(hardest, sample) }
+  claim succeeds or aligner.is_finished
+  claim if succeeds {
+    result <= later.size
+      and every sample in later[..result] { cable.could_be_still(hardest, sample, enough) }
+  }
+
+  for sample in earlier { aligner.move_to(sample.length, sample.tension) }
+
+  aligner.move_to(hardest.length, hardest.tension)
+  if not aligner.is_stuck() { return 0 }
+
+  for index, sample in later {
+    aligner.move_to(sample.length, sample.tension)
+    if not aligner.is_stuck() { return index }
+  }
+
+  later.size
+}
+
 // Whatever the winch does, a probe only stays judged stuck while the cable's length is close to
 // what it was when the probe was last free. Returns how many of the samples it was stuck for.
 pub fn one_spell(edit aligner: Aligner, last_free: Winch, samples: [Winch]) -> Size {

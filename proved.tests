@@ -37,6 +37,19 @@ test "a probe is held for nearly all of the travel that's allowed" {
   expect moving_on(edit aligner, sample(300, 300), [sample(300 + travel, 300)]) == (travel == 400)
 }
 
+test "easing between pulls doesn't add to the travel that's allowed" {
+  var aligner = started()
+  travel = each(399, 400)
+  later = [
+    sample(1_100, 1_000),
+    sample(500, 400),
+    sample(1_100, 1_000),
+    sample(1_000 + travel, 1_000),
+  ]
+  held = after_hardest_pull(edit aligner, [sample(500, 500)], sample(1_000, 1_000), later)
+  expect held == if travel == 400 { 3 } else { 4 }
+}
+
 test "a spell lasts through easing, until the cable is paid out past its start" {
   var aligner = started()
   samples = [sample(300, 300), sample(10, 10), sample(-1, 10)]

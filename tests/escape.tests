@@ -11,7 +11,14 @@ const travel_to_free = 216 * millimetre
 
 // The probe is caught at the bottom. The data sheet is up to a fifth off, and the samples are
 // noisy.
-data Rig { aligner: Aligner, rng: random.Rng, jitter: Int, wound_in: Int = 0, travel: Int = 0 }
+data Rig {
+  aligner: Aligner,
+  data_sheet: Cable,
+  rng: random.Rng,
+  jitter: Int,
+  wound_in: Int = 0,
+  travel: Int = 0,
+}
 
 fn Rig.snagged(seed: u64) -> Rig {
   var rng = random.new(seed)
@@ -24,7 +31,13 @@ fn Rig.snagged(seed: u64) -> Rig {
   }
 
   jitter = rng.below(2) * rng.below(millimetre)
-  var rig = Rig { aligner: Aligner.new(settings, bottom, 15_000), rng, jitter }
+  var rig = Rig {
+    aligner: Aligner.new(settings, bottom, 15_000),
+    data_sheet: settings.cable,
+    rng,
+    jitter,
+  }
+
   for _ in 0..200 + rig.rng.below(200) { rig.sample(5 * millimetre, 0) }
   expect rig.aligner.is_stuck()
   rig
@@ -51,6 +64,24 @@ test "a probe that slides off isn't held for far, whether the winch stands or pa
   while rig.aligner.is_stuck() {
     expect rig.travel <= travel_to_free
     rig.sample(-paid_out, speed)
+  }
+}
+
+test "a probe that's worked loose isn't held for far, however little each pull gains" (seed: u64) {
+  var rig = Rig.snagged(seed)
+
+  // This is by the data sheet, and allows for the noise.
+  limit = 2 * (200 + 20) * 3 * rig.data_sheet.stretch + rig.jitter
+  while rig.aligner.is_stuck() {
+    expect rig.travel <= limit
+    strokes = rig.rng.below(150)
+    for stroke in 0..2 * strokes {
+      rig.sample(if stroke < strokes { -5 * millimetre } else { 5 * millimetre }, 0)
+      if not rig.aligner.is_stuck() { return }
+    }
+
+    gain = millimetre * (1 + rig.rng.below(100))
+    rig.sample(gain, gain)
   }
 }
 
