@@ -21,5 +21,5 @@
 - The first row is the one at the margin below the lowest sensor, so that a reversal at the very start loses nothing. The first few rows are usually missing for that reason.
 - Rows can have negative depths, since the upper sensors may rise above the point that depth is measured from.
 - After a reversal that's longer than the margin, the upper sensors still file readings in the rows that are open.
-- Easing the cable doesn't in itself free a stuck probe until the tension is back where it was before it rose, or more cable is out than was then. It's freed sooner if the tension falls by `sticking_rise` beyond twice what the easing explains, or what's left is too little to explain the cable that's been wound in since the pull began. If the probe then sticks again, that's a new spell, whose depth is worked out afresh.
+- Easing the cable doesn't in itself free a stuck probe until the tension is back where it was before it rose, or more cable is out than was then. It's freed sooner if the tension falls by `sticking_rise` beyond twice what the easing explains, either lately or since the hardest pull, or what's left is too little to explain the cable that's been wound in since the pull began. If the probe then sticks again, that's a new spell, whose depth is worked out afresh.
 - After `finish`, `move_to` and `record` fail with `:finished`. Calling `finish` again does nothing.

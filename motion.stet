@@ -47,8 +47,15 @@ fn Cable.lead(self, since: Winch, now: Winch, spare: Tension = 0) -> Int {
   newtons * @picometres_per_newton(min(since.length, now.length)) - min(wound_in / 2, wound_in * 2)
 }
 
-// While the probe is stuck, this holds the sample from before the tension began to rise.
-pub type Grip = free | stuck(Winch)
+fn Cable.is_tightened(self, since: Winch, now: Winch) -> Bool {
+  now.length <= since.length and @lead(since, now) > 0
+}
+
+// Of the samples in one spell of sticking, the one from before the tension began to rise, and the
+// hardest pull so far.
+pub data Spell { calm: Winch, peak: Winch }
+
+pub type Grip = free | stuck(Spell)
 
 // Follows the probe's depth, and holds it still while the probe is judged stuck.
 pub type Tracker {
@@ -80,36 +87,33 @@ pub fn Tracker.update(edit self, now: Winch) {
   claim @follows_from(old self, now)
   claim @cable == old @cable and @sticking_rise == old @sticking_rise and @start == old @start
 
-  if @next_grip(now) is some(grip) {
-    @grip = grip
-    @mark = now
+  match @grip {
+    :free => if not @cable.is_tightened(@mark, now) {
+      @mark = now
+    } else if now.tension - @mark.tension >= @sticking_rise {
+      @grip = :stuck(Spell { calm: @mark, peak: now })
+      @mark = now
+    }
+    :stuck(spell) => if @is_over(spell, now) {
+      @grip = :free
+      @mark = now
+    } else {
+      if @cable.is_tightened(spell.peak, now) { @grip = :stuck(Spell { ..spell, peak: now }) }
+      if @cable.lead(@mark, now) > 0 { @mark = now }
+    }
   }
 
   if not @is_stuck() { @depth = @cable.true_depth(@start, now) }
 }
 
-// Returns the grip that the probe has now, or none if there's no reason to change it or the mark.
-fn Tracker.next_grip(self, now: Winch) -> Grip? {
-  lead = @cable.lead(@mark, now)
+fn Tracker.is_over(self, spell: Spell, now: Winch) -> Bool {
+  // The pull is gone once either of these is back where it was. The tension alone wouldn't do,
+  // since the weight of the cable that's paid out can keep it up for good.
+  if now.tension <= spell.calm.tension or now.length > spell.calm.length { return true }
 
-  match @grip {
-    :free => {
-      if now.length > @mark.length or lead <= 0 { return :free }
-      if now.tension - @mark.tension >= @sticking_rise { return :stuck(@mark) }
-    }
-    :stuck(calm) => {
-      // The pull is gone once either of these is back where it was. The tension alone wouldn't do,
-      // since the weight of the cable that's paid out can keep it up for good.
-      if now.tension <= calm.tension or now.length > calm.length { return :free }
-
-      // This is measured over the whole spell too, or a probe could slip a little each time that
-      // the mark moves, and never be freed.
-      if @has_moved(@mark, now) or @has_moved(calm, now) { return :free }
-      if lead > 0 { return :stuck(calm) }
-    }
-  }
-
-  none
+  // The mark follows the cable as it's eased, so a probe could slip a little each time. That adds
+  // up against the peak, or if the pulls stay well short of that, against the start of the spell.
+  @has_moved(@mark, now) or @has_moved(spell.peak, now) or @has_moved(spell.calm, now)
 }
 
 // Whether the tension is too low for a probe that has stayed put, by more than noise could explain.
@@ -175,15 +179,16 @@ internal spec fn Tracker.follows_from(self, before: Tracker, now: Winch) -> Bool
     } else if now.tension - mark.tension < @sticking_rise {
       @is_calm_at(mark)
     } else {
-      @grip == :stuck(mark) and @mark == now
+      @grip == :stuck(Spell { calm: mark, peak: now }) and @mark == now
     }
-    :stuck(calm) => {
+    :stuck(Spell { calm, peak }) => {
       stays_stuck = now.tension > calm.tension
         and now.length <= calm.length
         and @cable.could_be_still(calm, now, @sticking_rise)
+        and @cable.could_be_still(peak, now, @sticking_rise)
         and @cable.could_be_still(mark, now, @sticking_rise)
       if stays_stuck {
-        @grip == :stuck(calm)
+        @grip == :stuck(Spell { calm, peak: if @cable.is_pulled(peak, now) { now } else { peak } })
           and @mark == if @cable.could_be_still(mark, now, 0) { now } else { mark }
       } else {
         @is_calm_at(now)

@@ -126,16 +126,18 @@ test "a probe that slides off while the cable is eased is soon free" {
   }
 }
 
-test "a probe that's worked loose a little at each pull is freed as soon as one that's not eased" {
+test "a probe that's worked loose a little at each pull doesn't stay stuck" {
   var probe = stuck_tracker()
-  for gained in 90..400 by 90 {
+  for gained in [90, 180] {
     expect probe.pull(1_000 + gained, 1_000)
     expect probe.pull(700 + gained, 700)
     expect probe.pull(1_000 + gained, 1_000)
   }
 
-  expect not probe.pull(1_400, 1_000)
-  expect (probe.depth - (deep.length - 400 * millimetre)).abs() < 10 * millimetre
+  // The cable is then 30 mm longer than at the first pull, which can't explain 300 N less.
+  expect probe.pull(1_270, 1_000)
+  expect not probe.pull(970, 700)
+  expect (probe.depth - (deep.length - 270 * millimetre)).abs() < 10 * millimetre
 }
 
 test "noise at a standing winch changes no judgment" (seed: u64) {

@@ -1,7 +1,7 @@
 // Laws about any series of calls. This file is only here for its proofs, and the package's users
 // can't import it.
 import ./depth_aligner { Aligner, Value }
-import ./motion { Cable, Rise, Winch }
+import ./motion { Cable, Rise, Spell, Winch }
 
 pub type Call = move_to(Int, Int) | record(Int, F32) | next_row | finish
 
@@ -130,7 +130,8 @@ pub fn on_a_snag(edit aligner: Aligner, samples: [Winch]) {
 
   for index in 1..samples.size {
     invariant if samples[index - 1].tension >= samples[0].tension + enough {
-      aligner.tracker.grip == :stuck(samples[0]) and aligner.tracker.mark == samples[index - 1]
+      aligner.tracker.grip == :stuck(Spell { calm: samples[0], peak: samples[index - 1] })
+        and aligner.tracker.mark == samples[index - 1]
     } else {
       aligner.tracker.is_calm_at(samples[0])
     }
@@ -193,12 +194,19 @@ pub fn after_hardest_pull(
       and every sample in later[..result] { cable.could_be_still(hardest, sample, enough) }
   }
 
-  for sample in earlier { aligner.move_to(sample.length, sample.tension) }
+  for sample in earlier {
+    invariant if aligner.tracker.grip is :stuck(spell) { cable.is_pulled(spell.peak, hardest) }
+
+    aligner.move_to(sample.length, sample.tension)
+  }
 
   aligner.move_to(hardest.length, hardest.tension)
   if not aligner.is_stuck() { return 0 }
 
   for index, sample in later {
+    invariant aligner.tracker.grip is :stuck(spell) and spell.peak == hardest
+    invariant every done in later[..index] { cable.could_be_still(hardest, done, enough) }
+
     aligner.move_to(sample.length, sample.tension)
     if not aligner.is_stuck() { return index }
   }
@@ -225,7 +233,7 @@ pub fn one_spell(edit aligner: Aligner, last_free: Winch, samples: [Winch]) -> S
     invariant if index == 0 {
       aligner.tracker.is_calm_at(calm)
     } else {
-      aligner.tracker.grip == :stuck(calm)
+      aligner.tracker.grip is :stuck(spell) and spell.calm == calm
     }
 
     aligner.move_to(sample.length, sample.tension)

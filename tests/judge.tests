@@ -15,6 +15,8 @@ pub data Judge {
   free: Int = 0,
   // While it's stuck, the last at which the tension kept up with the winch.
   pulled: Int = 0,
+  // While it's stuck, the hardest pull.
+  hardest: Int = 0,
 }
 
 pub fn Judge.new(settings: Settings, length: Int, tension: Int) -> Judge {
@@ -61,8 +63,13 @@ pub fn Judge.move_to(edit self, length: Int, tension: Int) {
   is_pulling = length <= calm.length and tension > calm.tension
 
   if @is_stuck() {
-    stays = is_pulling and [@calm, @pulled].all(since => @keeps_up(since, now, @sticking_rise))
+    stays =
+      is_pulling and [@calm, @pulled, @hardest].all(since => @keeps_up(since, now, @sticking_rise))
     if @keeps_up(@pulled, now) { @pulled = position }
+    if length <= @samples[@hardest].length and @is_mostly_stretch(@hardest, now) {
+      @hardest = position
+    }
+
     if not stays {
       @free = position
       @calm = position
@@ -74,6 +81,7 @@ pub fn Judge.move_to(edit self, length: Int, tension: Int) {
     @free = position
   } else {
     @pulled = position
+    @hardest = position
   }
 
   @samples.push(now)
