@@ -5,6 +5,9 @@
 - **What becomes of the last rows?** No sensor ever clears the top of a log by the margin, so to the letter of the spec those rows would never come out. They're released when the caller ends the log, after which no reading is taken.
 - **Should readings taken while stuck be kept?** The spec only says that they're never spread. They're kept at the one depth where the probe stuck, and that value is marked.
 - **Is a pick-up against heavy drag sticking?** After a reversal, the tension rises by twice the drag before the probe moves, and length and tension can't tell that from a snag. So it's judged stuck if that reaches `sticking_rise`. The depth is then held for the first part of the probe's travel, and those readings are marked, but aren't at their true depth. README.md says how far that is.
+- **Should a false sample be caught?** None is. One false drop in tension releases metres of rows early, and their readings are refused. The aligner could ignore a jump that no probe could make, but it would need a top speed or the probe's weight.
+- **Should jitter in the length be smoothed here?** It's left to the caller, who knows its size. Unsmoothed, 2 mm of it hid a snag until 1.2 kN at 0.01 mm a sample, and altogether at 0.001 mm. The alternative is a setting for it.
+- **Is a probe on a slack cable stuck?** The spec only has sticking as rising tension, so it's judged free. If the cable is slackened by more than the probe weighs, the depth follows the cable down, and readings are averaged into the wrong rows with no mark. Marking them would need the probe's weight.
 
 ## What must always hold
 1. Each depth gets exactly one row, and rows come out in depth order.

@@ -54,7 +54,11 @@ The probe is judged stuck once the tension has risen by `sticking_rise`, with mo
 
 Turning round raises the tension by twice the probe's drag while the probe stands still. If that reaches `sticking_rise`, the pick-up after a reversal is judged stuck, and costs that travel. To avoid it, set `sticking_rise` above twice the drag plus the noise.
 
-Length and tension are believed as they're given, and a released row can't be recalled. So drop a sample that your telemetry knows to be bad: a false jump upward releases the rows below it, and their real readings are then `:too_late`.
+Length and tension are believed as they're given, and a released row can't be recalled.
+- **Drop a sample that your telemetry knows to be bad.** A false jump upward releases the rows below it, and their real readings are then `:too_late`. A false drop in tension is such a jump: one reading of 0 in place of 15 kN, at 3 km, is 8 m.
+- **Allow for noise in `reversal_margin`.** The depth wavers by the stretch of the load cell's noise, which counts as a reversal.
+- **Smooth a length that jitters.** Any paying out starts the search for a snag afresh, so jitter that's far more than the winch's travel in one sample can delay or hide one. It's enough to pass a `length` that you keep like this: `if measured < length or measured > length + jitter { length = measured }`.
+- **Don't record while the cable is slack.** A probe that's sitting on something is then taken to be going down with the cable, and its readings are filed there as `:measured`.
 
 ## Limits, memory and speed
 Lengths go up to 50 km and tension to ±500 kN, which keeps the arithmetic within 64 bits. A call fails, and changes nothing, if a length or a tension is outside that or a reading isn't finite. The settings have ranged types, so check one that comes from outside with, say, `Length.of(n)`.

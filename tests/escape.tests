@@ -97,3 +97,22 @@ test "a probe that doesn't move keeps its depth, however it's pulled and eased" 
     }
   }
 }
+
+// Without the smoothing, jitter that's this much more than a sample's travel can hide the snag.
+test "a slow pull on a snag is judged stuck in time, if jitter is smoothed as README.md says" (
+  seed: u64,
+) {
+  cable = Cable { stretch: 180, weight: 0 }
+  settings = Settings { offsets: [0], step: metre, reversal_margin: 0, cable, sticking_rise: 200 }
+  jitter = 2 * millimetre
+  var rng = random.new(seed), aligner = Aligner.new(settings, bottom, 15_000), length = bottom
+  var wound_in = 0
+  while not aligner.is_stuck() {
+    wound_in += 10
+    overpull = wound_in / micrometres_per_newton
+    expect overpull <= 200 + 21
+    measured = bottom - wound_in + rng.below(jitter + 1)
+    if measured < length or measured > length + jitter { length = measured }
+    aligner.move_to(length, 15_000 + overpull + rng.below(21) - 10)
+  }
+}
