@@ -4,7 +4,7 @@
 - **Is a well ever logged on the way down?** The spec says that sticking shows as rising tension, which is only so for a probe that's being pulled up. So a log runs upward, "depth order" is deepest first, and moving down is a reversal.
 - **What becomes of the last rows?** No sensor ever clears the top of a log by the margin, so to the letter of the spec those rows would never come out. They're released when the caller ends the log, after which no reading is taken.
 - **Should readings taken while stuck be kept?** The spec only says that they're never spread. They're kept at the one depth where the probe stuck, and that value is marked.
-- **Is a pick-up against heavy drag sticking?** After a reversal, the tension rises by twice the drag before the probe moves, and length and tension can't tell that from a snag. So it's judged stuck if that reaches `sticking_rise`. The depth is then held for the first part of the probe's travel, and those readings are marked, but aren't at their true depth. README.md says how far that is.
+- **Is a pick-up against heavy drag sticking?** After a reversal, the tension rises by twice the drag before the probe moves, and length and tension can't tell that from a snag. So it's judged stuck if that reaches `sticking_rise`. The depth is then held for the first part of the probe's travel, and those readings are marked, but aren't at their true depth. README.md says how far that is. The same goes for a probe that creeps under a rising tension, or is worked loose at well under the hardest pull. Trusting the data sheet more would shorten those, but would spread a stuck probe's readings when the sheet is off.
 - **Should a false sample be caught?** None is. One false drop in tension releases metres of rows early, and their readings are refused. The aligner could ignore a jump that no probe could make, but it would need a top speed or the probe's weight.
 - **Should jitter in the length be smoothed here?** It's left to the caller, who knows its size. Unsmoothed, 2 mm of it hid a snag until 1.2 kN at 0.01 mm a sample, and altogether at 0.001 mm. The alternative is a setting for it.
 - **Is a probe on a slack cable stuck?** The spec only has sticking as rising tension, so it's judged free. If the cable is slackened by more than the probe weighs, the depth follows the cable down, and readings are averaged into the wrong rows with no mark. Marking them would need the probe's weight.
@@ -24,5 +24,5 @@
 - The first row is the one at the margin below the lowest sensor, so that a reversal at the very start loses nothing. The first few rows are usually missing for that reason.
 - Rows can have negative depths, since the upper sensors may rise above the point that depth is measured from.
 - After a reversal that's longer than the margin, the upper sensors still file readings in the rows that are open.
-- Easing the cable doesn't in itself free a stuck probe until the tension is back where it was before it rose, or more cable is out than was then. It's freed sooner if the tension falls by `sticking_rise` beyond twice what the easing explains, either lately or since the hardest pull, or what's left is too little to explain the cable that's been wound in since the pull began. If the probe then sticks again, that's a new spell, whose depth is worked out afresh.
+- Easing the cable doesn't in itself free a stuck probe until the tension is back where it was before it rose, or more cable is out than was then. It's freed sooner if the tension falls by `sticking_rise` more than twice what the easing explains, or is too low to explain the cable that's been wound in since the pull began. If the probe then sticks again, that's a new spell, whose depth is worked out afresh.
 - After `finish`, `move_to` and `record` fail with `:finished`. Calling `finish` again does nothing.

@@ -48,9 +48,9 @@ demo/main.stet is a fuller program, which logs a simulated well with a reversal 
 ## Depth and sticking
 `Cable` comes from the cable's data sheet: `stretch` in micrometres per kilometre per newton, and `weight` in newtons per kilometre in the well's fluid. Tension beyond what the cable's weight explains is turned into stretch, and added to the length. So the probe's depth stays put from the moment that it catches, before the tension has risen far enough to be sure.
 
-The probe is judged stuck once the tension has risen by `sticking_rise`, with more than half of the cable that was wound in going into stretch. Its depth is then held until the tension drops or stops rising, or the cable is paid out past where the pull began. Set `sticking_rise` above the whole swing of the load cell's noise.
+The probe is judged stuck once the tension has risen by `sticking_rise`, with more than half of the cable that was wound in going into stretch. Its depth is then held until the tension stops rising as cable is wound in, or drops by more than easing the cable explains, or the cable is paid out past where the pull began. Set `sticking_rise` above the whole swing of the load cell's noise.
 
-**A probe that moves off gently travels some way before it's judged free.** Under a steady tension that's twice the stretch of `sticking_rise`, which is 216 mm for 200 N on 3 km of cable with a `stretch` of 180, and grows with depth. If the tension keeps rising as it creeps along, add the stretch of that rise. Its readings from that way go to the row where it stuck, marked `:stuck`, and the rows that it passed are `:missing`.
+**A probe that moves off gently travels some way before it's judged free.** Under a steady tension, or pulls to the same tension with easing in between, that's twice the stretch of `sticking_rise`, which is 216 mm for 200 N on 3 km of cable with a `stretch` of 180, and grows with depth. If the tension keeps rising as it creeps along, or it's worked loose at well under the hardest pull, add up to the stretch of the tension that the snag has added, which can be metres. Its readings from that way go to the row where it stuck, marked `:stuck`, and the rows that it passed are `:missing`.
 
 Turning round raises the tension by twice the probe's drag while the probe stands still. If that reaches `sticking_rise`, the pick-up after a reversal is judged stuck, and costs that travel. To avoid it, set `sticking_rise` above twice the drag plus the noise.
 
@@ -80,10 +80,11 @@ These hold for every probe and any series of calls. "Depth" here is the depth th
 **Depth and sticking**
 - After a move that leaves the probe judged free, its depth is the length that you gave plus the stretch from the tension that you gave, less what the start and the cable's weight explain. Rounding costs at most a micrometre, plus the stretch of one newton and of one millimetre of cable.
 - While the probe is judged stuck, its depth doesn't change, and all of a sensor's readings go to one row.
-- Each move judges the probe stuck or free exactly as `Tracker.follows_from` in motion.stet says. The next four follow from that.
+- Each move judges the probe stuck or free exactly as `Tracker.follows_from` in motion.stet says. The next five follow from that.
 - A free probe is never judged stuck unless the tension has risen by `sticking_rise`.
 - If the tension goes on rising with no cable paid out, and over half of the cable that's wound in goes into stretch, both at each sample and since the rise began, the probe is judged stuck from the first sample that's `sticking_rise` above where the rise began.
 - If the tension then rises no further and the winch goes on winding in, the probe is freed within twice the stretch of `sticking_rise`.
+- From the hardest pull so far until there's a harder one, easing can't hide the probe's travel. It's freed once the tension is `sticking_rise` too low for a probe that has stayed put since that pull. That means one whose cable has gained half of what was wound in as stretch, or lost twice what was paid out.
 - Whatever the winch does, the probe is only judged stuck while the cable is near the length that it had when the probe was last free. It's longer by at most twice the stretch of `sticking_rise`, and shorter by less than twice the stretch of (the tension that's been added + 2 × `sticking_rise`).
 
 **Memory and failures**
@@ -96,6 +97,7 @@ The size of the list that's passed to `next_row` is checked on each call, and a 
 
 ## What's only tested
 - That a real probe is where the aligner says, and how far it really travels while its depth is held. The proofs stop at the length, the tension and the data sheet. The rest is tested on the simulated well, with noise, light and heavy drag, and a data sheet that's a fifth off. That well follows the same physics as the code, and no real well's data has been tried.
+- That a snag is noticed through noise, since the proof needs the tension to rise at every sample. Likewise, that a probe that's pulled and eased stays judged stuck until it moves, and is soon freed if it slides off after the cable has been eased.
 - Which `Problem` a refused call fails with.
 
 The package is also compared with a plain version in tests/, which keeps every reading and judges depth and sticking for itself. test/largest.stet logs a 50 km well with 10 million cells. The times, and the bytes that a cell takes, were measured by hand.
