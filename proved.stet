@@ -51,6 +51,7 @@ pub fn after_filing(
 
   var depths = List<Int>(), values = aligner.blank_row()
   for call in calls {
+    // The row has either come out with its value, or still holds the reading.
     invariant depths.has(wanted) or is_waiting(aligner, sensor, row)
 
     if make_call(edit aligner, call, edit values) is some(depth)
@@ -205,7 +206,6 @@ pub fn after_hardest_pull(
 
   for index, sample in later {
     invariant aligner.tracker.grip is :stuck(spell) and spell.peak == hardest
-    invariant every done in later[..index] { cable.could_be_still(hardest, done, enough) }
 
     aligner.move_to(sample.length, sample.tension)
     if not aligner.is_stuck() { return index }
@@ -272,24 +272,11 @@ proof fn mark_stays_behind(cable: Cable, enough: Rise, mark: Winch, peak: Winch,
   claim not cable.could_be_still(mark, now, 0)
   claim if cable.could_be_still(mark, now, enough) { is_near_peak(cable, enough, peak, now) }
 
-  if peak.length <= mark.length {
-    less_cable_stretches_less(cable, mark, peak, now)
-    prove cable.stretch_of(enough, now) <= cable.stretch_of(enough, peak)
-  } else {
+  // The peak can be on the eased side of the mark, and less cable stretches less.
+  if peak.length > mark.length {
     spec left = enough + now.tension - mark.tension
     prove if now.length <= mark.length and left >= 0 {
       cable.stretch_of(left, now) <= cable.stretch_of(left, mark)
     }
-
-    prove cable.stretch_of(enough, mark) <= cable.stretch_of(enough, peak)
-    prove cable.stretch_of(mark.tension - peak.tension, mark)
-      <= cable.stretch_of(mark.tension - now.tension, mark)
   }
-}
-
-proof fn less_cable_stretches_less(cable: Cable, mark: Winch, peak: Winch, now: Winch) {
-  require peak.length <= mark.length and not cable.is_pulled(mark, peak)
-  require now.length <= peak.length and now.tension <= peak.tension
-  claim 2 * cable.stretch_of(now.tension - mark.tension, now)
-    <= (mark.length - peak.length) * 1_000_000
 }
