@@ -1,17 +1,12 @@
 # Notes
 
 ## Open questions
-- **Is a well ever logged on the way down?** The spec says that sticking shows as rising tension, which is only so for a probe that's being pulled up. So a log runs upward, "depth order" is deepest first, and moving down is a reversal.
-- **What becomes of the last rows?** No sensor ever clears the top of a log by the margin, so to the letter of the spec those rows would never come out. They're released when the caller ends the log, after which no reading is taken.
-- **Should readings taken while stuck be kept?** The spec only says that they're never spread. They're kept at the one depth where the probe stuck, and that value is marked.
-- **Is a pick-up against heavy drag sticking?** After a reversal, the tension rises by twice the drag before the probe moves, and length and tension can't tell that from a snag. So it's judged stuck if that reaches `sticking_rise`. The depth is then held for the first part of the probe's travel, and those readings are marked, but aren't at their true depth. README.md says how far that is. The same goes for a probe that creeps under a rising tension, or is worked loose at well under the hardest pull. Trusting the data sheet more would shorten those, but would spread a stuck probe's readings when the sheet is off.
 - **Should a false sample be caught?** None is. One false drop in tension releases metres of rows early, and their readings are refused. The aligner could ignore a jump that no probe could make, but it would need a top speed or the probe's weight.
-- **Should jitter in the length be smoothed here?** It's left to the caller, who knows its size. Unsmoothed, 2 mm of it hid a snag until 1.2 kN at 0.01 mm a sample, and altogether at 0.001 mm. The alternative is a setting for it.
 - **Is a probe on a slack cable stuck?** The spec only has sticking as rising tension, so it's judged free. If the cable is slackened by more than the probe weighs, the depth follows the cable down, and readings are averaged into the wrong rows with no mark. Marking them would need the probe's weight.
 
 ## What must always hold
 1. Each depth gets exactly one row, and rows come out in depth order.
-2. No row comes out until every sensor has cleared it by the reversal margin, so a reversal within the margin loses no reading.
+2. Before `finish`, no row comes out until every sensor has cleared it by the reversal margin, so a reversal within the margin loses no reading.
 3. A reading only ever counts toward the depth where its sensor took it. If that row has already gone, the caller is told.
 4. A depth that a sensor skipped is marked as missing. Nothing is made up, or left over from another depth.
 5. Readings taken while the probe is judged stuck are never spread across several depths.
@@ -19,6 +14,11 @@
 7. A probe is only judged stuck while the cable, wound in or paid out, stays near the length that it had when the probe was last free. README.md gives the limits, which come from the cable's stretch.
 
 ## Other rules
+- A log runs upward. "Depth order" is deepest first, and moving down is a reversal.
+- `finish` releases the last rows, which no sensor will ever clear by the margin.
+- Readings taken while the probe is judged stuck are kept at the one depth where it stuck, and that value is marked.
+- The caller smooths any jitter in the length.
+- A probe can travel while it's still judged stuck, as on a pick-up against heavy drag, or when it creeps or is worked loose. That's accepted, within README.md's limits.
 - A depth that's exactly halfway between two rows belongs to the deeper one.
 - A row is cleared once a sensor is more than the margin above the row's upper edge, and stays cleared if the probe then goes back down.
 - The first row is the one at the margin below the lowest sensor, so that a reversal at the very start loses nothing. The first few rows are usually missing for that reason.

@@ -52,6 +52,8 @@ The probe is judged stuck once the tension has risen by `sticking_rise`, with mo
 
 **A probe that moves off gently travels some way before it's judged free.** Under a steady tension, or pulls to the same tension with easing in between, that's twice the stretch of `sticking_rise`, which is 216 mm for 200 N on 3 km of cable with a `stretch` of 180, and grows with depth. If the tension keeps rising as it creeps along, or it's worked loose at well under the hardest pull, add up to the stretch of the tension that the snag has added, which can be metres. Its readings from that way go to the row where it stuck, marked `:stuck`, and the rows that it passed are `:missing`.
 
+If the data sheet overstates the stretch more than twofold, easing the cable can free a probe that hasn't moved.
+
 Turning round raises the tension by twice the probe's drag while the probe stands still. If that reaches `sticking_rise`, the pick-up after a reversal is judged stuck, and costs that travel. To avoid it, set `sticking_rise` above twice the drag plus the noise.
 
 Length and tension are believed as they're given, and a released row can't be recalled.

@@ -153,3 +153,10 @@ test "a spike in the tension doesn't move the probe" {
   expect probe.pull(1, 50_000) and probe.depth == deep.length
   expect not probe.pull(2, 0)
 }
+
+test "easing frees a probe that hasn't moved, if the data sheet's stretch is over twice too much" {
+  var probe = tracker()
+  overstated = each(2, 3)
+  expect probe.pull(1_000, 1_000 * overstated)
+  expect probe.pull(500, 500 * overstated) == (overstated == 2)
+}
