@@ -85,7 +85,7 @@ These hold for every probe and any series of calls. "Depth" here is the depth th
 - Each move judges the probe stuck or free exactly as `Tracker.follows_from` in motion.stet says. The next five follow from that.
 - A free probe is never judged stuck unless the tension has risen by `sticking_rise`.
 - If the tension goes on rising with no cable paid out, and over half of the cable that's wound in goes into stretch, both at each sample and since the rise began, the probe is judged stuck from the first sample that's `sticking_rise` above where the rise began.
-- If the tension then rises no further and the winch goes on winding in, the probe is freed within twice the stretch of `sticking_rise`.
+- If the tension then rises no further and the winch goes on winding in, the probe is freed within twice the stretch of `sticking_rise`. That's the stretch of the cable that's still in the well, for any cable that `sticking_rise` stretches by 100% or less. For any other, it's of the cable that was out when the tension stopped rising.
 - From the hardest pull so far until there's a harder one, easing can't hide the probe's travel. It's freed once the tension is `sticking_rise` too low for a probe that has stayed put since that pull. That means one whose cable has gained half of what was wound in as stretch, or lost twice what was paid out. A pull is only harder if over half of the further cable has gone into stretch.
 - Whatever the winch does, the probe is only judged stuck while the cable is near the length that it had when the probe was last free. It's longer by at most twice the stretch of `sticking_rise`, and shorter by less than twice the stretch of (the tension that's been added + 2 × `sticking_rise`).
 

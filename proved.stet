@@ -155,6 +155,11 @@ pub fn moving_on(edit aligner: Aligner, peak: Winch, samples: [Winch]) -> Bool {
     result or every sample in samples { is_near_peak(cable, enough, peak, sample) }
   }
 
+  // This is tighter, since it only counts the stretch of the cable that's still in the well.
+  claim if succeeds and is_at_most_doubled(cable, enough) {
+    result or every sample in samples { cable.can_absorb(peak, sample, enough) }
+  }
+
   aligner.move_to(peak.length, peak.tension)
   if not aligner.is_stuck() { return true }
 
@@ -162,8 +167,12 @@ pub fn moving_on(edit aligner: Aligner, peak: Winch, samples: [Winch]) -> Bool {
   for index, sample in samples {
     invariant aligner.is_stuck() and aligner.tracker.mark == mark
     invariant every done in samples[..index] { is_near_peak(cable, enough, peak, done) }
+    invariant if is_at_most_doubled(cable, enough) {
+      every done in samples[..index] { cable.can_absorb(peak, done, enough) }
+    }
 
     proof mark_stays_behind(cable, enough, mark, peak, sample)
+    proof peak_is_absorbed(cable, enough, mark, peak, sample)
     aligner.move_to(sample.length, sample.tension)
     if not aligner.is_stuck() { return true }
   }
@@ -173,6 +182,11 @@ pub fn moving_on(edit aligner: Aligner, peak: Winch, samples: [Winch]) -> Bool {
 
 spec fn is_near_peak(cable: Cable, sticking_rise: Int, peak: Winch, now: Winch) -> Bool {
   (peak.length - now.length) * 1_000_000 < 2 * cable.stretch_of(sticking_rise, peak)
+}
+
+// Whether this many newtons stretch the cable by 100% or less, as they do any real one.
+spec fn is_at_most_doubled(cable: Cable, newtons: Int) -> Bool {
+  newtons * cable.stretch <= 1_000_000_000
 }
 
 // From the hardest pull so far until there's a harder one, a probe only stays judged stuck while
@@ -278,5 +292,26 @@ proof fn mark_stays_behind(cable: Cable, enough: Rise, mark: Winch, peak: Winch,
     prove if now.length <= mark.length and left >= 0 {
       cable.stretch_of(left, now) <= cable.stretch_of(left, mark)
     }
+  }
+}
+
+proof fn peak_is_absorbed(cable: Cable, enough: Rise, mark: Winch, peak: Winch, now: Winch) {
+  require not cable.could_be_still(mark, peak, 0)
+  require now.length <= peak.length and now.tension <= peak.tension
+
+  spec applies = is_at_most_doubled(cable, enough) and cable.could_be_still(mark, now, enough)
+  claim if applies { cable.can_absorb(peak, now, enough) }
+
+  // Easing from the mark to the peak was measured on a longer cable than is now in the well. The
+  // rule is four times as lenient to easing as to winding in, which covers the difference.
+  if applies and now.length <= mark.length < peak.length {
+    spec lost = mark.tension - peak.tension
+    prove lost > 0
+    prove cable.can_absorb(mark, now, enough - lost)
+    prove cable.can_absorb(mark, now, enough)
+    mul_monotonic(enough * cable.stretch, 1_000_000_000, now.length / 1_000)
+    prove mark.length / 1_000 <= 4 * (now.length / 1_000)
+    mul_monotonic(mark.length / 1_000, 4 * (now.length / 1_000), lost * cable.stretch)
+    prove cable.stretch_of(lost, mark) <= 4 * cable.stretch_of(lost, now)
   }
 }
