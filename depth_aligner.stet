@@ -21,6 +21,7 @@ pub type Cable = motion.Cable
 pub type Stretch = motion.Stretch
 pub type Weight = motion.Weight
 pub type Rise = motion.Rise
+pub type Fall = motion.Fall
 pub type Value = ring.Value
 
 pub data Settings {
@@ -38,6 +39,9 @@ pub data Settings {
   // The most cells that the rings may have in all, so that a slip in the step or the margin is
   // refused and doesn't use up the program's memory.
   max_cells: Size = 10_000_000,
+  // The cable is slack if its tension is this much or more below what the start and its weight
+  // explain. It has to be less than the probe weighs, and more than drag can take off.
+  slack_drop: Fall? = none,
 }
 
 // A reading is too late if its row has been released, or is deeper than the start of the log.

@@ -7,6 +7,7 @@ const picometres_per_micrometre = 1_000_000
 pub type Stretch = Int where 1 <= it <= 10_000
 pub type Weight = Int where 0 <= it <= 20_000
 pub type Rise = Int where 1 <= it <= 500_000
+pub type Fall = Int where 1 <= it <= 500_000
 
 // These come from the cable's data sheet.
 pub data Cable {
