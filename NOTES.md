@@ -2,16 +2,17 @@
 
 ## Open questions
 - **Should a false sample be caught?** None is. One false drop in tension releases metres of rows early, and their readings are refused. The aligner could ignore a jump that no probe could make, but it would need a top speed or the probe's weight.
-- **Is a probe on a slack cable stuck?** The spec only has sticking as rising tension, so it's judged free. If the cable is slackened by more than the probe weighs, the depth follows the cable down, and readings are averaged into the wrong rows with no mark. Marking them would need the probe's weight.
 
 ## What must always hold
 1. Each depth gets exactly one row, and rows come out in depth order.
-2. Before `finish`, no row comes out until every sensor has cleared it by the reversal margin, so a reversal within the margin loses no reading.
+2. Before `finish`, no row comes out until every sensor has cleared it by the reversal margin, so a reversal within the margin makes no reading too late.
 3. A reading only ever counts toward the depth where its sensor took it. If that row has already gone, the caller is told.
 4. A depth that a sensor skipped is marked as missing. Nothing is made up, or left over from another depth.
 5. Readings taken while the probe is judged stuck are never spread across several depths.
-6. Memory is set by the probe, and doesn't grow with the well or with time.
-7. A probe is only judged stuck while the cable, wound in or paid out, stays near the length that it had when the probe was last free. README.md gives the limits, which come from the cable's stretch.
+6. Memory is set by the probe, and doesn't grow with the well, with time or while samples are doubted.
+7. A probe is only judged stuck while the cable, wound in or paid out, stays near the length that it had when the probe was last free. README.md gives the limits, which come from the cable's stretch. The cable's length here is that of the last sample that was believed.
+8. Doubted samples, and the readings taken under them, leave no trace. The rows are exactly those of the same log with them left out and no setting for doubt.
+9. With no setting for doubt, nothing is doubted.
 
 ## Other rules
 - A log runs upward. "Depth order" is deepest first, and moving down is a reversal.
@@ -26,3 +27,5 @@
 - After a reversal that's longer than the margin, the upper sensors still file readings in the rows that are open.
 - Easing the cable doesn't in itself free a stuck probe until the tension is back where it was before it rose, or more cable is out than was then. It's freed sooner if the tension falls by `sticking_rise` more than twice what the easing explains, or is too low to explain the cable that's been wound in since the pull began. If the probe then sticks again, that's a new spell, whose depth is worked out afresh.
 - After `finish`, `move_to` and `record` fail with `:finished`. Calling `finish` again does nothing.
+- Slack is judged without rounding the cable's weight, so a tension that's 2,999.6 N low isn't slack at a `slack_drop` of 3,000.
+- A log that's finished while in doubt stays in doubt.

@@ -7,6 +7,7 @@ pub module
 
 must only panic explicitly
 
+import ./doubt { Screen }
 import ./grid { Distance, Split, locate, nearest_row, row_at, split }
 import ./motion { Tracker, Winch }
 import ./ring { Cell, Ring }
@@ -44,8 +45,9 @@ pub data Settings {
   slack_drop: Fall? = none,
 }
 
-// A reading is too late if its row has been released, or is deeper than the start of the log.
-pub type Filing = filed | too_late
+// A reading is too late if its row has been released, or is deeper than the start of the log. It
+// has no depth if the latest sample was doubted.
+pub type Filing = filed | too_late | no_depth
 
 // A call that fails changes nothing.
 pub type Problem =
@@ -84,6 +86,8 @@ pub unique type Aligner {
   lowest_offset: Length,
   // The offset of the one that passes it first.
   highest_offset: Length,
+  // The tracker only sees the samples that the screen believes.
+  internal readonly screen: Screen,
   internal readonly tracker: Tracker,
   // Where the tracker's depth is among the rows.
   position: Split,
@@ -178,6 +182,7 @@ pub fn Aligner.new(settings: Settings, length: Int, tension: Int) -> Aligner fai
     sensors,
     lowest_offset,
     highest_offset,
+    screen: Screen.new(settings.slack_drop),
     tracker: Tracker.new(settings.cable, settings.sticking_rise, start),
     position: locate(start.length, settings.step),
     highest: start.length,
@@ -193,11 +198,14 @@ pub fn Aligner.depth(self) -> Int { @tracker.depth }
 
 pub fn Aligner.is_stuck(self) -> Bool { @tracker.is_stuck() }
 
+// Whether the latest sample was doubted. If so, depth and is_stuck are as of the last that wasn't.
+pub fn Aligner.is_doubted(self) -> Bool { @screen.is_doubted() }
+
 // Makes a list of the right size for next_row to write to.
 pub fn Aligner.blank_row(self) -> List<Value> { List.filled(@sensors.size, Value.missing) }
 
 // Reports the length of cable that's now in the well, and its tension. Call next_row after this
-// until it returns none.
+// until it returns none. A sample that's doubted doesn't move the probe.
 pub fn Aligner.move_to(edit self, length: Int, tension: Int) fails Problem {
   claim never allocates
   claim succeeds == (not old @is_finished and is_in_range(length, tension))
@@ -209,7 +217,11 @@ pub fn Aligner.move_to(edit self, length: Int, tension: Int) fails Problem {
   claim if succeeds { @has_grip_after(old self, length, tension) }
 
   if @is_finished { fail :finished }
-  @tracker.update(checked_winch(length, tension))
+  now = checked_winch(length, tension)
+  @screen.update(@tracker.cable, @tracker.start, now)
+  if @screen.is_doubted() { return }
+
+  @tracker.update(now)
   @position = locate(@tracker.depth, @step)
   @highest = min(@highest, @tracker.depth)
   @held = row_at(@highest - @lowest_offset + @reversal_margin, @step)
@@ -247,6 +259,8 @@ pub fn Aligner.record(edit self, sensor: Int, reading: F32) -> Filing fails Prob
 
   // Until those rows are taken, their slots aren't free for the new depths.
   if @has_row() { fail :rows_waiting }
+
+  if @is_doubted() { return :no_depth }
 
   proof grid.row_above_is_nearest(
     @position,

@@ -35,6 +35,12 @@ fn Cable.true_depth(self, start: Winch, now: Winch) -> Depth {
   now.length + overpull * @picometres_per_newton(now.length) / picometres_per_micrometre
 }
 
+// Whether the tension is this much or more below what the start and the cable's weight explain.
+// Both sides are scaled up, since rounding the weight to a newton could tip the answer.
+internal fn Cable.is_lighter_by(self, fall: Fall, start: Winch, now: Winch) -> Bool {
+  (start.tension - now.tension - fall) * kilometre >= (start.length - now.length) * @weight
+}
+
 // How much this length of cable stretches.
 fn Cable.picometres_per_newton(self, length: Length) -> Int { length / millimetre * @stretch }
 

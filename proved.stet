@@ -47,7 +47,7 @@ pub fn after_filing(
   spec wanted = row * old aligner.step
   claim if succeeds and row <= old aligner.next { result is some(depths) and depths.has(wanted) }
 
-  if aligner.record(sensor, reading) is :too_late { return none }
+  if aligner.record(sensor, reading) is not :filed { return none }
 
   var depths = List<Int>(), values = aligner.blank_row()
   for call in calls {

@@ -14,6 +14,8 @@ const usual = Settings {
   slack_drop: 3_000,
 }
 
+const heavy = Cable { stretch: 180, weight: 4_000 }
+
 // An aligner, and the rows that it has released. Their depths are in millimetres.
 data Run { aligner: Aligner, rows: List<(Int, Value)> = [] }
 
@@ -26,9 +28,11 @@ fn Run.take_rows(edit self) {
   }
 }
 
-fn Run.move_to(edit self, length: Int, tension: Int = steady) {
+// Reports a sample, takes the rows, and returns whether the sample was believed.
+fn Run.believes(edit self, length: Int, tension: Int = steady) -> Bool {
   @aligner.move_to(length, tension)
   @take_rows()
+  not @aligner.is_doubted()
 }
 
 fn Run.finish(edit self) {
@@ -46,10 +50,74 @@ test "a probe that sits on a ledge files nothing while its cable is slack" {
     (3_007_160, 11_000, 3),
     (3_001_080, 13_000, 10),
   ] {
-    run.move_to(millimetres * millimetre, tension)
-    _ = run.aligner.record(0, F32(reading))
+    is_taut = tension == 13_000
+    expect run.believes(millimetres * millimetre, tension) == is_taut
+    expect run.aligner.record(0, F32(reading)) == if is_taut { :filed } else { :no_depth }
   }
 
   run.finish()
   expect run.filled_rows() == [(3_000_000, :measured(5.5))]
+}
+
+test "picking a probe up from a ledge is judged stuck there, like any pull that doesn't move it" {
+  var run = Run.new(usual)
+  expect not run.believes(3_007_160 * millimetre, 11_000)
+  expect run.believes(3_001_080 * millimetre, 13_000) and not run.aligner.is_stuck()
+  expect run.believes(3_000_540 * millimetre, 14_000) and run.aligner.is_stuck()
+  expect run.aligner.depth() == 2_999_999_612
+}
+
+test "slack is measured from what the start and the cable's weight explain" {
+  var run = Run.new(Settings { ..usual, cable: heavy })
+  expect run.believes(3_001 * metre, 12_005) and run.aligner.depth() == 2_999_380_001
+  expect not run.believes(3_001 * metre, 12_004) and run.aligner.depth() == 2_999_380_001
+}
+
+test "a fraction of a newton of cable counts toward slack" {
+  var run = Run.new(Settings { ..usual, cable: heavy })
+
+  // These lengths explain 14,999.6 N and 15,000.4 N.
+  expect run.believes(2_999_900 * millimetre, 12_000)
+  expect not run.believes(2_999_900 * millimetre, 11_999)
+  expect run.believes(3_000_100 * millimetre, 12_001)
+  expect not run.believes(3_000_100 * millimetre, 12_000)
+}
+
+test "a doubted sample doesn't free a stuck probe" {
+  var run = Run.new(usual)
+  expect run.believes(2_999_838 * millimetre, 15_300)
+  expect run.aligner.is_stuck() and run.aligner.depth() == bottom
+  expect run.aligner.record(0, 1.0) == :filed
+
+  expect not run.believes(2_999_838 * millimetre, 0) and run.aligner.is_stuck()
+  expect run.aligner.record(0, 50.0) == :no_depth
+
+  expect run.believes(2_999_784 * millimetre, 15_400)
+  expect run.aligner.is_stuck() and run.aligner.depth() == bottom
+  expect run.aligner.record(0, 3.0) == :filed
+  run.finish()
+  expect run.rows.last() == (3_000_000, :stuck(2.0))
+}
+
+test "a reading that would be too late has no depth while in doubt" {
+  var run = Run.new(usual)
+  expect run.believes(3_001 * metre) and run.aligner.record(0, 1.0) == :too_late
+  expect not run.believes(3_001 * metre, 0) and run.aligner.record(0, 1.0) == :no_depth
+}
+
+test "failures, rows that were already due and finishing are as usual while in doubt" {
+  var run = Run.new(usual)
+  expect run.aligner.record(0, 1.0) == :filed
+  run.aligner.move_to(2_999_900 * millimetre, steady)
+  run.aligner.move_to(2_999_900 * millimetre, 0)
+  expect run.aligner.record(0, 2.0) fails :rows_waiting
+  run.take_rows()
+  expect run.rows == [(3_000_100, :missing)]
+  expect run.aligner.record(0, F32.infinity()) fails :not_finite
+
+  run.finish()
+  expect run.rows[1..] == [(3_000_000, :measured(1.0)), (2_999_900, :missing)]
+  expect run.aligner.record(0, 2.0) fails :finished
+  expect run.aligner.move_to(bottom, steady) fails :finished
+  expect run.aligner.is_doubted()
 }

@@ -99,6 +99,9 @@ test "a probe that's set down on a ledge and picked up only has values at the le
     slack_drop: probe_weight * (1 + rng.below(9)) / 10,
   }
 
-  expect rows_of(settings, samples).filter(row => row.1[0] is not :missing)
-    == [(bottom, [:measured(7.0)])]
+  filled = rows_of(settings, samples).filter(row => row.1[0] is not :missing)
+  expect filled.map(row => row.0) == [bottom]
+
+  // The pick-up is judged stuck if it raises the tension by the sticking rise.
+  expect filled[0].1[0] is :measured(mean) | :stuck(mean) and mean == 7.0
 }
