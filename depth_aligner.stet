@@ -43,6 +43,9 @@ pub data Settings {
   // The cable is slack if its tension is this much or more below what the start and its weight
   // explain. It has to be less than the probe weighs, and more than drag can take off.
   slack_drop: Fall? = none,
+  // A sample that puts the probe further than this from the last believed one is doubted, unless
+  // it's the third running to agree. It has to be more than the probe can go between two samples.
+  max_jump: Length? = none,
 }
 
 // A reading is too late if its row has been released, or is deeper than the start of the log. It

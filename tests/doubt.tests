@@ -12,6 +12,7 @@ const usual = Settings {
   cable: Cable { stretch: 180, weight: 0 },
   sticking_rise: 200,
   slack_drop: 3_000,
+  max_jump: metre,
 }
 
 const heavy = Cable { stretch: 180, weight: 4_000 }
@@ -43,7 +44,7 @@ fn Run.finish(edit self) {
 fn Run.filled_rows(self) -> List<(Int, Value)> { @rows.filter(row => row.1 is not :missing) }
 
 test "a probe that sits on a ledge files nothing while its cable is slack" {
-  var run = Run.new(Settings { ..usual, reversal_margin: 10 * metre })
+  var run = Run.new(Settings { ..usual, reversal_margin: 10 * metre, max_jump: none })
   for (millimetres, tension, reading) in [
     (3_001_080, 13_000, 1),
     (3_002_160, 11_000, 2),
@@ -68,13 +69,13 @@ test "picking a probe up from a ledge is judged stuck there, like any pull that 
 }
 
 test "slack is measured from what the start and the cable's weight explain" {
-  var run = Run.new(Settings { ..usual, cable: heavy })
+  var run = Run.new(Settings { ..usual, cable: heavy, max_jump: none })
   expect run.believes(3_001 * metre, 12_005) and run.aligner.depth() == 2_999_380_001
   expect not run.believes(3_001 * metre, 12_004) and run.aligner.depth() == 2_999_380_001
 }
 
 test "a fraction of a newton of cable counts toward slack" {
-  var run = Run.new(Settings { ..usual, cable: heavy })
+  var run = Run.new(Settings { ..usual, cable: heavy, max_jump: none })
 
   // These lengths explain 14,999.6 N and 15,000.4 N.
   expect run.believes(2_999_900 * millimetre, 12_000)
@@ -120,4 +121,12 @@ test "failures, rows that were already due and finishing are as usual while in d
   expect run.aligner.record(0, 2.0) fails :finished
   expect run.aligner.move_to(bottom, steady) fails :finished
   expect run.aligner.is_doubted()
+}
+
+test "one false length or tension costs no real reading" {
+  var run = Run.new(Settings { ..usual, slack_drop: none })
+  (length, tension) = each((2_950 * metre, steady), (bottom, 0))
+  _ = run.believes(length, tension)
+  expect run.believes(2_999_900 * millimetre)
+  expect run.aligner.record(0, 2.0) == :filed
 }
