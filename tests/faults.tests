@@ -105,3 +105,46 @@ test "a probe that's set down on a ledge and picked up only has values at the le
   // The pick-up is judged stuck if it raises the tension by the sticking rise.
   expect filled[0].1[0] is :measured(mean) | :stuck(mean) and mean == 7.0
 }
+
+// The length or the tension is wrong, either way, by enough to move the depth well over a metre.
+fn false_sample(edit rng: random.Rng, real: Sample) -> Sample {
+  sign = 2 * rng.below(2) - 1
+  if rng.below(2) == 0 {
+    Sample { ..real, length: real.length + sign * (2 + rng.below(100)) * metre, reading: 999 }
+  } else {
+    Sample { ..real, tension: real.tension + sign * (3_000 + rng.below(20_000)), reading: 999 }
+  }
+}
+
+// One false sample, the same one twice, or two different ones.
+fn glitch(edit rng: random.Rng, real: Sample) -> List<Sample> {
+  first = false_sample(edit rng, real)
+  match rng.below(3) {
+    0 => [first]
+    1 => [first, first]
+    else => [first, false_sample(edit rng, real)]
+  }
+}
+
+test "false samples leave no trace, whether the probe is free or stuck" (seed: u64) {
+  expect_no_trace(Settings { ..trusting, max_jump: metre }, seed, glitch)
+}
+
+test "false samples and slack together leave no trace" (seed: u64) {
+  expect_no_trace(Settings { ..trusting, max_jump: metre, slack_drop: 2_000 }, seed, mixed_faults)
+}
+
+fn mixed_faults(edit rng: random.Rng, real: Sample) -> List<Sample> {
+  repeated = glitch(edit rng, real)
+  repeated + slack_spell(edit rng, real) + repeated
+}
+
+// This keeps doubt from being the answer to everything.
+test "a gap in the telemetry costs at most the two samples after it" (seed: u64) {
+  var rng = random.new(seed)
+  whole = true_log(edit rng)
+  lost = 1 + rng.below(300)
+  back = lost + rng.below(300)
+  rows = rows_of(Settings { ..trusting, max_jump: metre }, whole[..lost] + whole[back..])
+  expect [0, 1, 2].any(cost => rows == rows_of(trusting, whole[..lost] + whole[back + cost..]))
+}
