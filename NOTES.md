@@ -1,7 +1,7 @@
 # Notes
 
 ## Open questions
-- **Should a false sample be caught?** None is. One false drop in tension releases metres of rows early, and their readings are refused. The aligner could ignore a jump that no probe could make, but it would need a top speed or the probe's weight.
+None.
 
 ## What must always hold
 1. Each depth gets exactly one row, and rows come out in depth order.
@@ -11,8 +11,8 @@
 5. Readings taken while the probe is judged stuck are never spread across several depths.
 6. Memory is set by the probe, and doesn't grow with the well, with time or while samples are doubted.
 7. A probe is only judged stuck while the cable, wound in or paid out, stays near the length that it had when the probe was last free. README.md gives the limits, which come from the cable's stretch. The cable's length here is that of the last sample that was believed.
-8. Doubted samples, and the readings taken under them, leave no trace. The rows are exactly those of the same log with them left out and no setting for doubt.
-9. With no setting for doubt, nothing is doubted.
+8. Doubted samples, and the readings taken under them, leave no trace. The rows are exactly those of the same log with them left out and neither `slack_drop` nor `max_jump` given.
+9. With neither of those settings, nothing is doubted.
 
 ## Other rules
 - A log runs upward. "Depth order" is deepest first, and moving down is a reversal.

@@ -185,7 +185,7 @@ pub fn Aligner.new(settings: Settings, length: Int, tension: Int) -> Aligner fai
     sensors,
     lowest_offset,
     highest_offset,
-    screen: Screen.new(settings.slack_drop),
+    screen: Screen.new(settings.slack_drop, settings.max_jump, start),
     tracker: Tracker.new(settings.cable, settings.sticking_rise, start),
     position: locate(start.length, settings.step),
     highest: start.length,

@@ -23,7 +23,7 @@ pub data Winch { length: Length, tension: Tension }
 // The cable's length is taken to be the true depth at the start. From there, the tension should
 // fall by the weight of the cable that's wound in. Any pull beyond that stretches the cable, and
 // leaves the probe deeper than the winch says.
-fn Cable.true_depth(self, start: Winch, now: Winch) -> Depth {
+internal fn Cable.true_depth(self, start: Winch, now: Winch) -> Depth {
   claim @puts_probe_at(result, start, now)
 
   // With no pull beyond the cable's weight, nothing is added at all.

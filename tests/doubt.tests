@@ -130,3 +130,72 @@ test "one false length or tension costs no real reading" {
   expect run.believes(2_999_900 * millimetre)
   expect run.aligner.record(0, 2.0) == :filed
 }
+
+test "a false length is doubted, and the log goes on from the next sample" {
+  var run = Run.new(usual)
+  expect not run.aligner.is_doubted()
+  expect not run.believes(2_950 * metre)
+  expect run.aligner.depth() == bottom and run.rows.is_empty()
+  expect run.aligner.record(0, 1.0) == :no_depth
+  expect run.aligner.record(1, 1.0) fails :no_such_sensor
+
+  expect run.believes(2_999_900 * millimetre)
+  expect run.rows == [(3_000_100, :missing)]
+  expect run.aligner.record(0, 2.0) == :filed
+  run.finish()
+  expect run.rows[1..] == [(3_000_000, :missing), (2_999_900, :measured(2.0))]
+}
+
+test "slack is doubted however long it lasts, and a spike after it isn't sticking" {
+  var run = Run.new(usual)
+  for tension in [0, 0, 0, 0, 30_000] {
+    expect not run.believes(bottom, tension) and not run.aligner.is_stuck()
+  }
+
+  expect run.believes(bottom) and not run.aligner.is_stuck() and run.rows.is_empty()
+}
+
+test "with no slack drop, a false tension that lasts three samples is believed" {
+  var run = Run.new(Settings { ..usual, slack_drop: none })
+  for count in 1..=3 { expect run.believes(bottom, 0) == (count == 3) }
+  expect run.aligner.depth() == 2_991_900 * millimetre
+}
+
+test "a jump is more than the limit above or below the last believed sample" {
+  var run = Run.new(usual)
+  expect run.believes(2_999_000_000)
+  expect not run.believes(2_997_999_999)
+  expect not run.believes(3_000_000_001)
+}
+
+test "the third sample after a gap is believed, and a call that fails counts for nothing" {
+  var run = Run.new(usual)
+  expect not run.believes(2_990 * metre) and not run.believes(2_989_900 * millimetre)
+  expect run.aligner.move_to(-1, steady) fails :length_out_of_range
+  expect run.aligner.is_doubted()
+  expect run.believes(2_989_800 * millimetre)
+  expect run.rows == List.filled_by(102, index => (3_000_100 - 100 * index, Value.missing))
+}
+
+test "a jump that's too far from the one before begins a new run" {
+  var run = Run.new(usual)
+  for index, millimetres in [2_990_000, 2_980_000, 2_979_900, 2_979_800] {
+    expect run.believes(millimetres * millimetre) == (index == 3)
+  }
+}
+
+test "a believed sample or a slack one ends a run" {
+  var run = Run.new(usual)
+  for index, metres in [2_990, 2_990, 3_000, 2_990, 2_990, 3_000, 2_990] {
+    expect run.believes(metres * metre, if index == 5 { 0 } else { steady }) == (index == 2)
+  }
+}
+
+test "a stuck probe's jumps are measured from the last sample's own depth, not the held one" {
+  var run = Run.new(usual)
+
+  // Each 1,500 N adds 810 mm to a sample's own depth.
+  for pull in 1..=3 { expect run.believes(bottom, steady + pull * 1_500) }
+  expect run.aligner.is_stuck() and run.aligner.depth() == bottom
+  expect not run.believes(bottom)
+}
