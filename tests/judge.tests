@@ -1,5 +1,6 @@
-// A plain version of where the probe is and whether it's stuck. It keeps every sample, shares no
-// code with the package, and is compared with it here on cables and pulls of a real size.
+// A plain version of what to believe, where the probe is and whether it's stuck. It keeps lists of
+// samples, shares no code with the package, and is compared with it here on cables and pulls of a
+// real size.
 import depth_aligner { Aligner, Cable, Settings, metre, millimetre }
 import random
 
@@ -8,6 +9,11 @@ data Sample { length: Int, tension: Int }
 pub data Judge {
   cable: Cable,
   sticking_rise: Int,
+  slack_drop: Int?,
+  max_jump: Int?,
+  // The samples since the last that was believed.
+  doubted: List<Sample> = [],
+  // Those that were believed.
   samples: List<Sample>,
   // The rest are positions in that list. The tension began to rise just after this one.
   calm: Int = 0,
@@ -23,17 +29,45 @@ pub fn Judge.new(settings: Settings, length: Int, tension: Int) -> Judge {
   Judge {
     cable: settings.cable,
     sticking_rise: settings.sticking_rise,
+    slack_drop: settings.slack_drop,
+    max_jump: settings.max_jump,
     samples: [Sample { length, tension }],
   }
 }
 
 pub fn Judge.is_stuck(self) -> Bool { @free < @samples.size - 1 }
 
-pub fn Judge.depth(self) -> Int {
+pub fn Judge.is_doubted(self) -> Bool { not @doubted.is_empty() }
+
+pub fn Judge.depth(self) -> Int { @own_depth(@samples[@free]) }
+
+fn Judge.own_depth(self, sample: Sample) -> Int {
   first = @samples[0]
-  last = @samples[@free]
-  added_weight = (last.length - first.length) * @cable.weight / (1_000 * metre)
-  last.length + @stretch(last, last.tension - first.tension - added_weight) / 1_000_000
+  added_weight = (sample.length - first.length) * @cable.weight / (1_000 * metre)
+  sample.length + @stretch(sample, sample.tension - first.tension - added_weight) / 1_000_000
+}
+
+fn Judge.is_slack(self, sample: Sample) -> Bool {
+  first = @samples[0]
+  added_weight = ((sample.length - first.length) * @cable.weight).floor_div(1_000 * metre)
+  @slack_drop is some(drop) and sample.tension <= first.tension + added_weight - drop
+}
+
+fn Judge.are_far_apart(self, one: Sample, other: Sample) -> Bool {
+  @max_jump is some(limit) and (@own_depth(one) - @own_depth(other)).abs() > limit
+}
+
+fn Judge.is_jump(self, sample: Sample) -> Bool {
+  not @is_slack(sample) and @are_far_apart(@samples[@samples.size - 1], sample)
+}
+
+fn Judge.doubts(self, now: Sample) -> Bool {
+  is_third_running = @doubted.last_items(2) is [first, second]
+    and @is_jump(first)
+    and @is_jump(second)
+    and not @are_far_apart(first, second)
+    and not @are_far_apart(second, now)
+  @is_slack(now) or (@is_jump(now) and not is_third_running)
 }
 
 // In picometres.
@@ -58,6 +92,12 @@ fn Judge.keeps_up(self, since: Int, now: Sample, extra: Int = 0) -> Bool {
 
 pub fn Judge.move_to(edit self, length: Int, tension: Int) {
   now = Sample { length, tension }
+  if @doubts(now) {
+    @doubted.push(now)
+    return
+  }
+
+  @doubted.clear()
   position = @samples.size
   calm = @samples[@calm]
   is_pulling = length <= calm.length and tension > calm.tension
@@ -118,4 +158,37 @@ test "depth and sticking agree with a plain version" (seed: u64) {
   }
 
   expect changes > 20
+}
+
+// The samples are scattered around the start, so that they go in and out of doubt.
+test "doubt agrees with a plain version" (seed: u64) {
+  var rng = random.new(seed)
+  settings = Settings {
+    offsets: [0],
+    step: metre,
+    reversal_margin: 0,
+    cable: Cable { stretch: 200, weight: each(0, 4_000) },
+    sticking_rise: 100,
+    slack_drop: if each(false, true) { 200 } else { none },
+    max_jump: if each(false, true) { rng.below(8) * 100 * millimetre } else { none },
+  }
+
+  var aligner = Aligner.new(settings, 5_000 * metre, 20_000)
+  var judge = Judge.new(settings, 5_000 * metre, 20_000), doubts = 0
+  for _ in 0..1_000 {
+    length = 5_000 * metre + (rng.below(9) - 4) * 200 * millimetre
+    tension = 20_000 + (rng.below(7) - 3) * 100
+    aligner.move_to(length, tension)
+    judge.move_to(length, tension)
+    expect aligner.is_doubted() == judge.is_doubted()
+    expect aligner.is_stuck() == judge.is_stuck()
+    expect aligner.depth() == judge.depth()
+    if judge.is_doubted() { doubts += 1 }
+  }
+
+  expect if settings.slack_drop is none and settings.max_jump is none {
+    doubts == 0
+  } else {
+    doubts > 100
+  }
 }

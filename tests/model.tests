@@ -54,6 +54,7 @@ fn Model.move_to(edit self, length: Int, tension: Int) {
 }
 
 fn Model.record(edit self, sensor: Int, value: F32) -> Filing {
+  if @judge.is_doubted() { return :no_depth }
   depth = @path[@path.size - 1] - @settings.offsets[sensor]
   if @is_below(depth, @open) { return :too_late }
   @readings.push(Reading { sensor, depth, value, is_stuck: @judge.is_stuck() })
@@ -110,6 +111,7 @@ const least_offset = start - 150
 type Short = Int where 0 <= it <= 30
 type Offsets = List<Short> where 1 <= it.size <= 4
 type ShortStep = Int where 1 <= it <= 12
+type SmallDrop = Int where 1 <= it <= 30
 type Rise = Int where -20 <= it <= 40
 
 // How much cable is wound in, and how much the tension goes up.
@@ -122,6 +124,8 @@ test "it agrees with a plain list of readings" (
   offsets: Offsets,
   step: ShortStep,
   reversal_margin: Short,
+  slack_drop: SmallDrop?,
+  max_jump: Short?,
   actions: List<Action>,
 ) {
   settings = Settings {
@@ -132,6 +136,11 @@ test "it agrees with a plain list of readings" (
     sticking_rise: 10,
   }
 
+  compare_logs(settings, actions)
+  compare_logs(Settings { ..settings, slack_drop, max_jump }, actions)
+}
+
+fn compare_logs(settings: Settings, actions: [Action]) {
   var aligner = Aligner.new(settings, start, 0), model = Model.new(settings, start)
   var length = start, tension = 0
   for action in actions {
