@@ -123,6 +123,10 @@ pub unique type Aligner {
 
   // The settings and the start never change, and only next_row moves on to another row.
   claim every pub method { @has_setup_of(old self) }
+  claim every pub method {
+    @screen.slack_drop == old @screen.slack_drop and @screen.max_jump == old @screen.max_jump
+  }
+
   claim every pub method except [next_row] { @next == old @next }
 
 // Starts a log with this length of cable in the well, which is taken as the probe's true depth. The
@@ -149,6 +153,13 @@ pub fn Aligner.new(settings: Settings, length: Int, tension: Int) -> Aligner fai
       and result.tracker.start.length == length
       and result.tracker.start.tension == tension
       and result.tracker.is_calm_at(result.tracker.start)
+  }
+
+  claim if succeeds {
+    result.screen.slack_drop == settings.slack_drop
+      and result.screen.max_jump == settings.max_jump
+      and result.screen.believed_depth == length
+      and not result.is_doubted()
   }
 
   claim if succeeds {
@@ -216,8 +227,11 @@ pub fn Aligner.move_to(edit self, length: Int, tension: Int) fails Problem {
   claim identical(@sensors, old @sensors) and @is_finished == old @is_finished
   claim @highest == min(old @highest, @depth())
   claim if @is_stuck() { @depth() == (old self).depth() }
-  claim if succeeds and not @is_stuck() { @has_depth_of(length, tension) }
-  claim if succeeds { @has_grip_after(old self, length, tension) }
+  claim if @is_doubted() { identical(self, Aligner { ..old self, screen: @screen }) }
+  claim if succeeds and not @is_doubted() and not @is_stuck() { @has_depth_of(length, tension) }
+  claim if succeeds and not @is_doubted() {
+    @has_grip_after(old self, length, tension) and @measures_jumps_from(length, tension)
+  }
 
   if @is_finished { fail :finished }
   now = checked_winch(length, tension)
@@ -236,8 +250,9 @@ pub fn Aligner.record(edit self, sensor: Int, reading: F32) -> Filing fails Prob
   claim succeeds
     == (0 <= sensor < @sensors.size and reading.is_finite() and not @is_finished and not @has_row())
   claim identical(self, Aligner { ..old self, sensors: @sensors })
-  claim if fails or result is :too_late { identical(self, old self) }
-  claim if succeeds { (result is :too_late) == (@row_of(sensor) > @next) }
+  claim if fails or result is not :filed { identical(self, old self) }
+  claim if succeeds { (result is :no_depth) == @is_doubted() }
+  claim if succeeds and not @is_doubted() { (result is :too_late) == (@row_of(sensor) > @next) }
   claim if succeeds and result is :filed {
     identical(
       @cell(sensor, @row_of(sensor)),
@@ -254,7 +269,9 @@ pub fn Aligner.record(edit self, sensor: Int, reading: F32) -> Filing fails Prob
   }
 
   // A reversal within the margin loses nothing.
-  claim if succeeds and @depth() <= @highest + @reversal_margin { result is :filed }
+  claim if succeeds and not @is_doubted() and @depth() <= @highest + @reversal_margin {
+    result is :filed
+  }
 
   if @is_finished { fail :finished }
   if not 0 <= sensor < @sensors.size { fail :no_such_sensor }
@@ -352,6 +369,13 @@ spec fn Aligner.has_depth_of(self, length: Int, tension: Int) -> Bool {
 // Whether the probe is judged stuck or free as the rule says, after this move.
 spec fn Aligner.has_grip_after(self, before: Aligner, length: Int, tension: Int) -> Bool {
   is_in_range(length, tension) and @tracker.follows_from(before.tracker, Winch { length, tension })
+}
+
+// Whether the next jump would be measured from this sample's own depth.
+spec fn Aligner.measures_jumps_from(self, length: Int, tension: Int) -> Bool {
+  is_in_range(length, tension)
+    and @screen.believed_depth
+      == @tracker.cable.true_depth(@tracker.start, Winch { length, tension })
 }
 
 // The row that a sensor is at now.

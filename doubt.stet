@@ -17,6 +17,7 @@ pub type Screen {
   // The verdict on the latest sample.
   pub readonly verdict: Verdict = :believed,
 }
+  claim if @slack_drop is none and @max_jump is none { @verdict is :believed }
 
 pub fn Screen.new(slack_drop: Fall?, max_jump: Length?, start: Winch) -> Screen {
   Screen { slack_drop, max_jump, believed_depth: start.length }

@@ -38,6 +38,8 @@ internal fn Cable.true_depth(self, start: Winch, now: Winch) -> Depth {
 // Whether the tension is this much or more below what the start and the cable's weight explain.
 // Both sides are scaled up, since rounding the weight to a newton could tip the answer.
 internal fn Cable.is_lighter_by(self, fall: Fall, start: Winch, now: Winch) -> Bool {
+  claim result == (@overpull_nanonewtons(start, now) <= -fall * 1_000_000_000)
+
   (start.tension - now.tension - fall) * kilometre >= (start.length - now.length) * @weight
 }
 
@@ -131,7 +133,7 @@ fn Tracker.has_moved(self, since: Winch, now: Winch) -> Bool {
 // The claims are written in terms of these definitions, which share nothing with the code.
 
 // The tension beyond what the start and the cable's weight explain.
-spec fn Cable.overpull_nanonewtons(self, start: Winch, now: Winch) -> Int {
+internal spec fn Cable.overpull_nanonewtons(self, start: Winch, now: Winch) -> Int {
   (now.tension - start.tension) * 1_000_000_000 + (start.length - now.length) * @weight
 }
 

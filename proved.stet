@@ -45,7 +45,9 @@ pub fn after_filing(
   require sensor < aligner.sensor_count()
   spec row = (old aligner).row_of(sensor)
   spec wanted = row * old aligner.step
-  claim if succeeds and row <= old aligner.next { result is some(depths) and depths.has(wanted) }
+  claim if succeeds and row <= old aligner.next and not (old aligner).is_doubted() {
+    result is some(depths) and depths.has(wanted)
+  }
 
   if aligner.record(sensor, reading) is not :filed { return none }
 
@@ -114,6 +116,14 @@ pub fn without_a_rise(edit aligner: Aligner, samples: [Winch]) {
   }
 }
 
+pub data Doubted {}
+
+// The rest of the laws on sticking are about the samples that are believed.
+fn move_believed(edit aligner: Aligner, sample: Winch) {
+  aligner.move_to(sample.length, sample.tension)
+  if aligner.is_doubted() { fail Doubted {} }
+}
+
 // A snagged probe is judged stuck as soon as the tension has risen by the sticking rise, and for as
 // long as it goes on rising. The first sample is the one that the aligner is at.
 pub fn on_a_snag(edit aligner: Aligner, samples: [Winch]) {
@@ -124,7 +134,7 @@ pub fn on_a_snag(edit aligner: Aligner, samples: [Winch]) {
       and aligner.tracker.cable.is_pulled(samples[index - 1], samples[index])
   }
 
-  claim succeeds or aligner.is_finished
+  claim succeeds or aligner.is_finished or aligner.is_doubted()
   claim if succeeds {
     aligner.is_stuck() == (samples[samples.size - 1].tension >= samples[0].tension + enough)
   }
@@ -137,7 +147,7 @@ pub fn on_a_snag(edit aligner: Aligner, samples: [Winch]) {
       aligner.tracker.is_calm_at(samples[0])
     }
 
-    aligner.move_to(samples[index].length, samples[index].tension)
+    move_believed(edit aligner, samples[index])
   }
 }
 
@@ -150,7 +160,7 @@ pub fn moving_on(edit aligner: Aligner, peak: Winch, samples: [Winch]) -> Bool {
     sample.length <= peak.length and sample.tension <= peak.tension
   }
 
-  claim succeeds or aligner.is_finished
+  claim succeeds or aligner.is_finished or aligner.is_doubted()
   claim if succeeds {
     result or every sample in samples { is_near_peak(cable, enough, peak, sample) }
   }
@@ -160,7 +170,7 @@ pub fn moving_on(edit aligner: Aligner, peak: Winch, samples: [Winch]) -> Bool {
     result or every sample in samples { cable.can_absorb(peak, sample, enough) }
   }
 
-  aligner.move_to(peak.length, peak.tension)
+  move_believed(edit aligner, peak)
   if not aligner.is_stuck() { return true }
 
   spec mark = aligner.tracker.mark
@@ -173,7 +183,7 @@ pub fn moving_on(edit aligner: Aligner, peak: Winch, samples: [Winch]) -> Bool {
 
     proof mark_stays_behind(cable, enough, mark, peak, sample)
     proof peak_is_absorbed(cable, enough, mark, peak, sample)
-    aligner.move_to(sample.length, sample.tension)
+    move_believed(edit aligner, sample)
     if not aligner.is_stuck() { return true }
   }
 
@@ -203,7 +213,7 @@ pub fn after_hardest_pull(
   proved require not aligner.is_stuck()
   proved require every sample in earlier { aligner.tracker.cable.is_pulled(sample, hardest) }
   proved require every sample in later { not aligner.tracker.cable.is_pulled(hardest, sample) }
-  claim succeeds or aligner.is_finished
+  claim succeeds or aligner.is_finished or aligner.is_doubted()
   claim if succeeds {
     result <= later.size
       and every sample in later[..result] { cable.could_be_still(hardest, sample, enough) }
@@ -212,16 +222,16 @@ pub fn after_hardest_pull(
   for sample in earlier {
     invariant if aligner.tracker.grip is :stuck(spell) { cable.is_pulled(spell.peak, hardest) }
 
-    aligner.move_to(sample.length, sample.tension)
+    move_believed(edit aligner, sample)
   }
 
-  aligner.move_to(hardest.length, hardest.tension)
+  move_believed(edit aligner, hardest)
   if not aligner.is_stuck() { return 0 }
 
   for index, sample in later {
     invariant aligner.tracker.grip is :stuck(spell) and spell.peak == hardest
 
-    aligner.move_to(sample.length, sample.tension)
+    move_believed(edit aligner, sample)
     if not aligner.is_stuck() { return index }
   }
 
@@ -233,13 +243,13 @@ pub fn after_hardest_pull(
 pub fn one_spell(edit aligner: Aligner, last_free: Winch, samples: [Winch]) -> Size {
   spec cable = old aligner.tracker.cable
   spec enough = old aligner.tracker.sticking_rise
-  claim succeeds or aligner.is_finished
+  claim succeeds or aligner.is_finished or aligner.is_doubted()
   claim if succeeds {
     result <= samples.size
       and every sample in samples[..result] { is_within_stretch(cable, enough, last_free, sample) }
   }
 
-  aligner.move_to(last_free.length, last_free.tension)
+  move_believed(edit aligner, last_free)
   if aligner.is_stuck() { return 0 }
 
   spec calm = aligner.tracker.mark
@@ -250,7 +260,7 @@ pub fn one_spell(edit aligner: Aligner, last_free: Winch, samples: [Winch]) -> S
       aligner.tracker.grip is :stuck(spell) and spell.calm == calm
     }
 
-    aligner.move_to(sample.length, sample.tension)
+    move_believed(edit aligner, sample)
     if not aligner.is_stuck() { return index }
     proof calm_is_near_last_free(cable, enough, calm, last_free, sample)
   }
