@@ -2,6 +2,7 @@
 // can't import it.
 import ./depth_aligner { Aligner, Value }
 import ./motion { Cable, Rise, Spell, Winch }
+import ./units { Depth }
 
 pub type Call = move_to(Int, Int) | record(Int, F32) | next_row | finish
 
@@ -95,6 +96,71 @@ pub fn while_stuck(edit aligner: Aligner, calls: [Call], sensor: Size, row: Int)
     _ = make_call(edit aligner, call, edit values)
     if not aligner.is_stuck() { return }
   }
+}
+
+// Exactly which samples are doubted. These come after the start or a believed sample, and it
+// returns how many go by before the next that's believed.
+pub fn one_doubt(edit aligner: Aligner, samples: [Winch]) -> Size {
+  proved require not aligner.is_doubted()
+  claim succeeds or aligner.is_finished
+  claim if succeeds {
+    result <= samples.size
+      and (result == samples.size or is_credible(old aligner, samples, result))
+      and every index in 0..result { not is_credible(old aligner, samples, index) }
+  }
+
+  for index, sample in samples {
+    invariant identical(aligner.tracker, old aligner.tracker)
+    invariant aligner.screen.believed_depth == old aligner.screen.believed_depth
+    invariant aligner.screen.slack_drop == old aligner.screen.slack_drop
+    invariant aligner.screen.max_jump == old aligner.screen.max_jump
+    invariant every done in 0..index { not is_credible(old aligner, samples, done) }
+    invariant aligner.screen.verdict
+      == if index == 0 {
+        :believed
+      } else if is_slack(old aligner, samples[index - 1]) {
+        :slack
+      } else if agrees_with_last(old aligner, samples, index - 1) {
+        :second_jump(own_depth(old aligner, samples[index - 1]))
+      } else {
+        :first_jump(own_depth(old aligner, samples[index - 1]))
+      }
+
+    aligner.move_to(sample.length, sample.tension)
+    if not aligner.is_doubted() { return index }
+  }
+
+  samples.size
+}
+
+// It isn't slack, and it's either near the last believed sample or the third running to agree.
+spec fn is_credible(aligner: Aligner, samples: [Winch], index: Int) -> Bool {
+  0 <= index < samples.size
+    and not is_slack(aligner, samples[index])
+    and (is_within_jump(aligner, aligner.screen.believed_depth, samples[index])
+      or (agrees_with_last(aligner, samples, index - 1)
+        and agrees_with_last(aligner, samples, index)))
+}
+
+spec fn agrees_with_last(aligner: Aligner, samples: [Winch], index: Int) -> Bool {
+  1 <= index < samples.size
+    and not is_slack(aligner, samples[index - 1])
+    and is_within_jump(aligner, own_depth(aligner, samples[index - 1]), samples[index])
+}
+
+spec fn is_within_jump(aligner: Aligner, depth: Int, sample: Winch) -> Bool {
+  limit = aligner.screen.max_jump else return true
+  depth - limit <= own_depth(aligner, sample) <= depth + limit
+}
+
+spec fn is_slack(aligner: Aligner, sample: Winch) -> Bool {
+  aligner.screen.slack_drop is some(drop)
+    and aligner.tracker.cable.overpull_nanonewtons(aligner.tracker.start, sample)
+      <= -drop * 1_000_000_000
+}
+
+spec fn own_depth(aligner: Aligner, sample: Winch) -> Depth {
+  aligner.tracker.cable.true_depth(aligner.tracker.start, sample)
 }
 
 // A probe is never judged stuck unless the tension has risen by the sticking rise. So neither noise

@@ -1,18 +1,20 @@
 // A law says nothing if no samples can meet its conditions, so each is run on some that do.
-import ./depth_aligner { Settings, metre, millimetre }
+import ./depth_aligner { Fall, Length, Settings, metre, millimetre }
 
 // At this depth, the cable stretches by about a millimetre for each newton.
 fn sample(millimetres: Int, newtons: Int) -> Winch {
   Winch { length: 5_000 * metre - millimetres * millimetre, tension: 20_000 + newtons }
 }
 
-fn started() -> Aligner {
+fn started(slack_drop: Fall? = none, max_jump: Length? = none) -> Aligner {
   settings = Settings {
     offsets: [0, 300 * millimetre],
     step: 100 * millimetre,
     reversal_margin: 0,
     cable: Cable { stretch: 200, weight: 0 },
     sticking_rise: 200,
+    slack_drop,
+    max_jump,
   }
 
   Aligner.new(settings, sample(0, 0).length, sample(0, 0).tension)
@@ -61,4 +63,10 @@ test "a reading comes out during the log, or when it's finished" {
   moved = sample(each(0, 1_000), 0)
   calls: List<Call> = [:move_to(moved.length, moved.tension)] + List.filled(5, Call.next_row)
   expect after_filing(edit aligner, 1, 7.0, calls) == [5_000 * metre - 300 * millimetre]
+}
+
+test "a doubt lasts through slack, until three jumps agree" {
+  var aligner = started(slack_drop: 3_000, max_jump: metre)
+  far = sample(9_000, 0)
+  expect one_doubt(edit aligner, [far, far, sample(0, -3_000), far, far, far, far]) == 5
 }
