@@ -413,3 +413,17 @@ spec fn Aligner.has_setup_of(self, other: Aligner) -> Bool {
     and @sensors.size == other.sensors.size
     and every index, sensor in @sensors { sensor.offset == other.sensors[index].offset }
 }
+
+// Whether the two differ in nothing but their screens.
+internal spec fn Aligner.has_log_of(self, other: Aligner) -> Bool {
+  @has_setup_of(other)
+    and @lowest_offset == other.lowest_offset
+    and @highest_offset == other.highest_offset
+    and identical(@tracker, other.tracker)
+    and @highest == other.highest
+    and @next == other.next
+    and @is_finished == other.is_finished
+    and every sensor in 0..@sensors.size {
+      every row: Int { identical(@cell(sensor, row), other.cell(sensor, row)) }
+    }
+}

@@ -1,7 +1,7 @@
 // Laws about any series of calls. This file is only here for its proofs, and the package's users
 // can't import it.
-import ./depth_aligner { Aligner, Value }
-import ./motion { Cable, Rise, Spell, Winch }
+import ./depth_aligner { Aligner, Settings, Value }
+import ./motion { Cable, Rise, Spell, Tracker, Winch }
 import ./units { Depth }
 
 pub type Call = move_to(Int, Int) | record(Int, F32) | next_row | finish
@@ -98,6 +98,53 @@ pub fn while_stuck(edit aligner: Aligner, calls: [Call], sensor: Size, row: Int)
   }
 }
 
+pub data Row { depth: Int, values: List<Value> }
+
+// The rows that came out, and where the probe was judged to be at the end.
+pub data Outcome { rows: List<Row>, tracker: Tracker }
+
+// Doubted samples, and the readings taken under them, leave no trace. This gives the outcome of the
+// calls, and then that of the same calls with those left out and neither setting given.
+pub fn with_and_without_doubt(
+  settings: Settings,
+  start: Winch,
+  calls: [Call],
+) -> (Outcome, Outcome) {
+  claim if succeeds { identical(result.0, result.1) }
+
+  trusting = Settings { ..settings, slack_drop: none, max_jump: none }
+  var aligner = Aligner.new(settings, start.length, start.tension), rows = List<Row>()
+  var plain = Aligner.new(trusting, start.length, start.tension), plain_rows = List<Row>()
+  for call in calls {
+    invariant aligner.has_log_of(plain) and believes_all(plain) and identical(rows, plain_rows)
+
+    (row, plain_row) = call_both(edit aligner, edit plain, call)
+    if row is some(released) { rows.push(released) }
+    if plain_row is some(released) { plain_rows.push(released) }
+  }
+
+  (Outcome { rows, tracker: aligner.tracker }, Outcome { rows: plain_rows, tracker: plain.tracker })
+}
+
+fn call_both(edit aligner: Aligner, edit plain: Aligner, call: Call) -> (Row?, Row?) {
+  proved require aligner.has_log_of(plain) and believes_all(plain)
+  claim aligner.has_log_of(plain) and believes_all(plain) and identical(result.0, result.1)
+
+  row = row_from(edit aligner, call)
+  is_left_out = aligner.is_doubted() and call is :move_to(_, _) | :record(_, _)
+  (row, if is_left_out { none } else { row_from(edit plain, call) })
+}
+
+fn row_from(edit aligner: Aligner, call: Call) -> Row? {
+  var values = aligner.blank_row()
+  depth = try make_call(edit aligner, call, edit values)
+  Row { depth, values }
+}
+
+spec fn believes_all(aligner: Aligner) -> Bool {
+  aligner.screen.slack_drop is none and aligner.screen.max_jump is none
+}
+
 // Exactly which samples are doubted. These come after the start or a believed sample, and it
 // returns how many go by before the next that's believed.
 pub fn one_doubt(edit aligner: Aligner, samples: [Winch]) -> Size {
@@ -184,7 +231,8 @@ pub fn without_a_rise(edit aligner: Aligner, samples: [Winch]) {
 
 pub data Doubted {}
 
-// The rest of the laws on sticking are about the samples that are believed.
+// The rest of the laws on sticking are about the samples that are believed. By
+// with_and_without_doubt, any doubted ones in between make no difference.
 fn move_believed(edit aligner: Aligner, sample: Winch) {
   aligner.move_to(sample.length, sample.tension)
   if aligner.is_doubted() { fail Doubted {} }

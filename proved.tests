@@ -1,22 +1,20 @@
 // A law says nothing if no samples can meet its conditions, so each is run on some that do.
-import ./depth_aligner { Fall, Length, Settings, metre, millimetre }
+import ./depth_aligner { metre, millimetre }
 
 // At this depth, the cable stretches by about a millimetre for each newton.
 fn sample(millimetres: Int, newtons: Int) -> Winch {
   Winch { length: 5_000 * metre - millimetres * millimetre, tension: 20_000 + newtons }
 }
 
-fn started(slack_drop: Fall? = none, max_jump: Length? = none) -> Aligner {
-  settings = Settings {
-    offsets: [0, 300 * millimetre],
-    step: 100 * millimetre,
-    reversal_margin: 0,
-    cable: Cable { stretch: 200, weight: 0 },
-    sticking_rise: 200,
-    slack_drop,
-    max_jump,
-  }
+const usual = Settings {
+  offsets: [0, 300 * millimetre],
+  step: 100 * millimetre,
+  reversal_margin: 0,
+  cable: Cable { stretch: 200, weight: 0 },
+  sticking_rise: 200,
+}
 
+fn started(settings: Settings = usual) -> Aligner {
   Aligner.new(settings, sample(0, 0).length, sample(0, 0).tension)
 }
 
@@ -66,7 +64,21 @@ test "a reading comes out during the log, or when it's finished" {
 }
 
 test "a doubt lasts through slack, until three jumps agree" {
-  var aligner = started(slack_drop: 3_000, max_jump: metre)
+  var aligner = started(Settings { ..usual, slack_drop: 3_000, max_jump: metre })
   far = sample(9_000, 0)
   expect one_doubt(edit aligner, [far, far, sample(0, -3_000), far, far, far, far]) == 5
+}
+
+test "a doubted sample and its reading are left out of the other log" {
+  (start, far) = (sample(0, 0), sample(9_000, 0))
+  calls: List<Call> = [
+    :record(0, 1.0),
+    :move_to(far.length, far.tension),
+    :record(0, 2.0),
+    :finish,
+    :next_row,
+  ]
+  (doubting, plain) = with_and_without_doubt(Settings { ..usual, max_jump: metre }, start, calls)
+  expect doubting.rows == [Row { depth: start.length, values: [:measured(1.0), :missing] }]
+  expect plain.rows == doubting.rows
 }
