@@ -47,10 +47,24 @@ fn check_rows(edit aligner: Aligner, first: Int) -> Int {
 
 fn main() {
   if not is_refused(height + 1) { panic("one cell too many wasn't refused") }
+  log_well(settings(height), has_faults: false)
+  log_well(Settings { ..settings(height), slack_drop: 500_000, max_jump: step }, has_faults: true)
+}
 
-  var aligner = Aligner.new(settings(height), bottom, tension), next = bottom + step
+// A jump to the far end of the well, and then the slackest cable that there can be.
+fn report_faults(edit aligner: Aligner, length: Int) {
+  far_end = if length > bottom / 2 { 0 } else { bottom }
+  for false_tension in [tension, -tension] {
+    aligner.move_to(far_end, false_tension)
+    if aligner.record(0, 0.0) is not :no_depth { panic("a fault was believed at {length}") }
+  }
+}
+
+fn log_well(chosen: Settings, has_faults: Bool) {
+  var aligner = Aligner.new(chosen, bottom, tension), next = bottom + step
   for wound_in in 0..=bottom by step {
     length = bottom - wound_in
+    if has_faults { report_faults(edit aligner, length) }
     aligner.move_to(length, tension)
     next = check_rows(edit aligner, next)
     for sensor, offset in [0, height] {
