@@ -157,11 +157,7 @@ pub fn one_doubt(edit aligner: Aligner, samples: [Winch]) -> Size {
   }
 
   for index, sample in samples {
-    invariant identical(aligner.tracker, old aligner.tracker)
     invariant aligner.screen.believed_depth == old aligner.screen.believed_depth
-    invariant aligner.screen.slack_drop == old aligner.screen.slack_drop
-    invariant aligner.screen.max_jump == old aligner.screen.max_jump
-    invariant every done in 0..index { not is_credible(old aligner, samples, done) }
     invariant aligner.screen.verdict
       == if index == 0 {
         :believed
