@@ -94,7 +94,7 @@ These hold for every probe and any series of calls. "Depth" here is the depth th
 **Rows and readings**
 - Rows come out deepest first, one step apart, with none repeated or left out.
 - Until `finish`, a row is released exactly when every sensor has cleared it by the reversal margin. After it, the rows are released up to the shallowest that a sensor reached.
-- A reading is added to the row nearest its sensor's depth, and to no other. It's `:too_late` only if that row has been released or is below the start of the log, which never happens within the margin of the probe's highest point.
+- A reading that's filed is added to the row nearest its sensor's depth, and to no other. A reading is `:too_late` only if that row has been released or is below the start of the log, which never happens within the margin of the probe's highest point.
 - Once a reading is filed, its row comes out with a value for that sensor, at the latest when you take the rows after `finish`.
 - A value is `:missing` exactly when no reading was filed there, and no row inherits another's readings. Any other value is the running F64 sum of its readings divided by their count, and is `:stuck` exactly when one was taken while the probe was judged stuck.
 
