@@ -1,7 +1,8 @@
 // Lines up the readings of sensors that are spaced along a well probe, and so pass the same rock at
 // different times. It gives one row for each step of depth, as the probe is pulled up the well.
 //
-// Depths and lengths are in micrometres, and depth grows downward. Tension is in newtons.
+// Depths and lengths are in micrometres, and depth grows downward. Tension is in newtons, and times
+// are in microseconds.
 
 pub module
 
@@ -11,10 +12,13 @@ import ./doubt { Screen }
 import ./grid { Distance, Split, locate, nearest_row, row_at, split }
 import ./motion { Tracker, Winch }
 import ./ring { Cell, Ring }
+import ./trail { Fix, Place, Trail }
 import ./units { Depth, Tension }
 
 pub const millimetre = units.millimetre
 pub const metre = units.metre
+pub const millisecond = units.millisecond
+pub const second = units.second
 
 pub type Length = units.Length
 pub type Step = units.Step
@@ -24,6 +28,14 @@ pub type Weight = motion.Weight
 pub type Rise = motion.Rise
 pub type Fall = motion.Fall
 pub type Value = ring.Value
+pub type Time = units.Time
+pub type KeptSamples = trail.KeptSamples
+
+pub data Timing {
+  start_time: Time,
+  // How many of the latest believed samples are kept. The start counts as one.
+  kept_samples: KeptSamples,
+}
 
 pub data Settings {
   // How far each sensor is above the point on the probe whose depth the cable measures. A sensor is
@@ -46,6 +58,8 @@ pub data Settings {
   // A sample that puts the probe further than this from the last believed one is doubted, unless
   // it's the third running to agree. It has to be more than the probe can go between two samples.
   max_jump: Length? = none,
+  // With this, samples are reported by move_at, and not by move_to.
+  timing: Timing? = none,
 }
 
 // A reading is too late if its row has been released, or is deeper than the start of the log. It
@@ -62,6 +76,10 @@ pub type Problem =
   | not_finite
   | rows_waiting
   | finished
+  | time_needed
+  | no_timing
+  | time_out_of_range
+  | time_not_later
 
 Problem is Shown {
   fn text(self) -> Text {
@@ -74,6 +92,10 @@ Problem is Shown {
       :not_finite => "the reading isn't a finite number"
       :rows_waiting => "rows have to be taken with next_row before another reading is recorded"
       :finished => "the log has been finished"
+      :time_needed => "a log with timing has to be given its samples by move_at"
+      :no_timing => "a timed call needs the timing setting"
+      :time_out_of_range => "the time isn't between 0 and 10^18 microseconds"
+      :time_not_later => "the sample is no later than the last one that was believed"
     }
   }
 }
@@ -101,6 +123,8 @@ pub unique type Aligner {
   // The number of the deepest row that can't be released yet.
   held: Distance,
   internal readonly is_finished: Bool = false,
+  // Only a log with timing has one.
+  internal readonly trail: Trail?,
 }
   claim every sensor in @sensors {
     @lowest_offset <= sensor.offset <= @highest_offset
@@ -202,6 +226,7 @@ pub fn Aligner.new(settings: Settings, length: Int, tension: Int) -> Aligner fai
     highest: start.length,
     next: first_row,
     held: first_row,
+    trail: settings.timing.map(timing => timing.trail_from(start.length)),
   }
 }
 
@@ -222,7 +247,7 @@ pub fn Aligner.blank_row(self) -> List<Value> { List.filled(@sensors.size, Value
 // until it returns none. A sample that's doubted doesn't move the probe.
 pub fn Aligner.move_to(edit self, length: Int, tension: Int) fails Problem {
   claim never allocates
-  claim succeeds == (not old @is_finished and is_in_range(length, tension))
+  claim succeeds == (not old @is_finished and is_in_range(length, tension) and @trail is none)
   claim if fails { identical(self, old self) }
   claim identical(@sensors, old @sensors) and @is_finished == old @is_finished
   claim @highest == min(old @highest, @depth())
@@ -235,6 +260,29 @@ pub fn Aligner.move_to(edit self, length: Int, tension: Int) fails Problem {
 
   if @is_finished { fail :finished }
   now = checked_winch(length, tension)
+  if @trail is not none { fail :time_needed }
+  @follow(now)
+}
+
+// In a log with timing, this takes the place of move_to.
+pub fn Aligner.move_at(edit self, time: Int, length: Int, tension: Int) fails Problem {
+  if @is_finished { fail :finished }
+  now = checked_winch(length, tension)
+  earlier = @trail?.latest() else fail :no_timing
+  moment = Time.of(time) else fail :time_out_of_range
+  if moment <= earlier.time { fail :time_not_later }
+
+  follows_doubt = @is_doubted()
+  @follow(now)
+  if @is_doubted() { return }
+
+  place = Place { depth: @tracker.depth, is_stuck: @is_stuck() }
+  later = Fix { time: moment, place, follows_doubt }
+  if edit @trail is some(kept) { kept.add(later) }
+}
+
+// Judges a sample, and moves the probe if it's believed.
+fn Aligner.follow(edit self, now: Winch) {
   @screen.update(@tracker.cable, @tracker.start, now)
   if @screen.is_doubted() { return }
 
@@ -341,6 +389,10 @@ fn Aligner.has_row(self) -> Bool { @next > @held }
 // below that one.
 fn Settings.ring_size(self, height: Length) -> Int {
   (height + @reversal_margin).ceil_div(@step) + 1
+}
+
+fn Timing.trail_from(self, depth: Depth) -> Trail {
+  Trail.new(@kept_samples, Fix { time: @start_time, place: Place { depth, is_stuck: false } })
 }
 
 fn checked_winch(length: Int, tension: Int) -> Winch fails Problem {

@@ -16,3 +16,9 @@ pub type Depth = Int where -2_000 * kilometre <= it <= 2_000 * kilometre
 
 // In newtons. A load cell can read a little below zero when the cable is slack.
 pub type Tension = Int where -500_000 <= it <= 500_000
+
+// Times are whole microseconds on one clock.
+pub const millisecond = 1_000
+pub const second = 1_000 * millisecond
+
+pub type Time = Int where 0 <= it <= 1_000_000_000_000_000_000
