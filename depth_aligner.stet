@@ -30,11 +30,16 @@ pub type Fall = motion.Fall
 pub type Value = ring.Value
 pub type Time = units.Time
 pub type KeptSamples = trail.KeptSamples
+pub type Gap = trail.Gap
 
 pub data Timing {
   start_time: Time,
-  // How many of the latest believed samples are kept. The start counts as one.
+  // How many of the latest believed samples are kept. The start counts as one. A reading that's
+  // older than all of them is too late.
   kept_samples: KeptSamples,
+  // A reading has no depth if the believed samples on either side of it are further apart than
+  // this.
+  max_gap: Gap,
 }
 
 pub data Settings {
@@ -58,13 +63,17 @@ pub data Settings {
   // A sample that puts the probe further than this from the last believed one is doubted, unless
   // it's the third running to agree. It has to be more than the probe can go between two samples.
   max_jump: Length? = none,
-  // With this, samples are reported by move_at, and not by move_to.
+  // With this, samples are reported by move_at and not by move_to, and record_at can be used.
   timing: Timing? = none,
 }
 
 // A reading is too late if its row has been released, or is deeper than the start of the log. It
 // has no depth if the latest sample was doubted.
 pub type Filing = filed | too_late | no_depth
+
+// A timed reading is also too late if it's older than the oldest kept sample. It has no depth if it
+// was taken in too long a gap, or between believed samples that had a doubted one between them.
+pub type TimedFiling = filed | too_late | no_depth | no_room
 
 // A call that fails changes nothing.
 pub type Problem =
@@ -321,13 +330,7 @@ pub fn Aligner.record(edit self, sensor: Int, reading: F32) -> Filing fails Prob
     result is :filed
   }
 
-  if @is_finished { fail :finished }
-  if not 0 <= sensor < @sensors.size { fail :no_such_sensor }
-  if not reading.is_finite() { fail :not_finite }
-
-  // Until those rows are taken, their slots aren't free for the new depths.
-  if @has_row() { fail :rows_waiting }
-
+  @check_reading(sensor, reading)
   if @is_doubted() { return :no_depth }
 
   proof grid.row_above_is_nearest(
@@ -341,6 +344,34 @@ pub fn Aligner.record(edit self, sensor: Int, reading: F32) -> Filing fails Prob
   if ahead < 0 { return :too_late }
   @sensors[sensor].ring.add(ahead, reading, @is_stuck())
   :filed
+}
+
+// Files a reading at the depth where its sensor was at this time. Readings can come in any order.
+pub fn Aligner.record_at(edit self, time: Int, sensor: Int, reading: F32) -> TimedFiling
+    fails Problem {
+  @check_reading(sensor, reading)
+  kept = @trail else fail :no_timing
+  moment = Time.of(time) else fail :time_out_of_range
+  if moment > kept.latest().time { return :no_room }
+  if moment < kept.oldest().time { return :too_late }
+  @file(sensor, reading, kept.place_at(moment))
+}
+
+fn Aligner.file(edit self, sensor: Size, reading: F32, place: Place?) -> TimedFiling {
+  Place { depth, is_stuck } = place else return :no_depth
+  ahead = @next - row_at(depth - @sensors[sensor].offset, @step)
+  if ahead < 0 { return :too_late }
+  @sensors[sensor].ring.add(ahead, reading, is_stuck)
+  :filed
+}
+
+fn Aligner.check_reading(self, sensor: Int, reading: F32) fails Problem {
+  if @is_finished { fail :finished }
+  if not 0 <= sensor < @sensors.size { fail :no_such_sensor }
+  if not reading.is_finite() { fail :not_finite }
+
+  // Until those rows are taken, their slots aren't free for the new depths.
+  if @has_row() { fail :rows_waiting }
 }
 
 // Releases the deepest row that's left, if every sensor has cleared it by the reversal margin. It
@@ -392,7 +423,8 @@ fn Settings.ring_size(self, height: Length) -> Int {
 }
 
 fn Timing.trail_from(self, depth: Depth) -> Trail {
-  Trail.new(@kept_samples, Fix { time: @start_time, place: Place { depth, is_stuck: false } })
+  start = Fix { time: @start_time, place: Place { depth, is_stuck: false } }
+  Trail.new(@kept_samples, @max_gap, start)
 }
 
 fn checked_winch(length: Int, tension: Int) -> Winch fails Problem {

@@ -1,8 +1,10 @@
-// Remembers where the probe was at the latest believed samples.
+// Remembers where the probe was at the latest believed samples, and works out where it was in
+// between.
 
-import ./units { Depth, Time }
+import ./units { Depth, Time, second }
 
 pub type KeptSamples = Int where 2 <= it <= 100_000
+pub type Gap = Int where 1 <= it <= 60 * second
 
 // Where the probe was judged to be, and whether it was judged stuck.
 pub data Place { depth: Depth, is_stuck: Bool }
@@ -11,19 +13,53 @@ pub data Place { depth: Depth, is_stuck: Bool }
 pub data Fix { time: Time, place: Place, follows_doubt: Bool = false }
 
 // The fixes are oldest first.
-pub type Trail { pub readonly kept: KeptSamples, pub readonly fixes: Deque<Fix> }
+pub type Trail {
+  pub readonly kept: KeptSamples,
+  pub readonly max_gap: Gap,
+  pub readonly fixes: Deque<Fix>,
+}
   claim 1 <= @fixes.size <= @kept
 
-pub fn Trail.new(kept: KeptSamples, start: Fix) -> Trail {
+pub fn Trail.new(kept: KeptSamples, max_gap: Gap, start: Fix) -> Trail {
   var fixes = Deque<Fix>()
   fixes.reserve(kept)
   fixes.push_back(start)
-  Trail { kept, fixes }
+  Trail { kept, max_gap, fixes }
 }
+
+pub fn Trail.oldest(self) -> Fix { @fixes[0] }
 
 pub fn Trail.latest(self) -> Fix { @fixes[@fixes.size - 1] }
 
 pub fn Trail.add(edit self, fix: Fix) {
   if @fixes.size == @kept { @fixes.pop_front() }
   @fixes.push_back(fix)
+}
+
+// Where the probe was at this time, or none if that can't be known.
+pub fn Trail.place_at(self, time: Time) -> Place? {
+  proved require @oldest().time <= time <= @latest().time
+
+  var low = 0, high = @fixes.size - 1
+  while high - low > 1 {
+    middle = (low + high) / 2
+    if @fixes[middle].time <= time { low = middle } else { high = middle }
+  }
+
+  place_between(@fixes[low], @fixes[high], time, @max_gap)
+}
+
+fn place_between(earlier: Fix, later: Fix, time: Time, max_gap: Gap) -> Place? {
+  proved require earlier.time <= time <= later.time
+
+  if time == earlier.time { return earlier.place }
+  if time == later.time { return later.place }
+
+  gap = later.time - earlier.time
+  if gap > max_gap or later.follows_doubt { return none }
+  if earlier.place.is_stuck { return earlier.place }
+
+  travel =
+    (later.place.depth - earlier.place.depth).mul_div(time - earlier.time, gap, :floor) else never
+  Place { depth: earlier.place.depth + travel, is_stuck: false }
 }

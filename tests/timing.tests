@@ -1,11 +1,13 @@
 // Samples and readings that come with their times.
-import depth_aligner { Aligner, Cable, Settings, Timing, Value, metre, millimetre, second }
+import depth_aligner {
+  Aligner, Cable, Settings, TimedFiling, Timing, Value, metre, millimetre, millisecond, second,
+}
 
 const bottom = 3_000 * metre
 const steady = 15_000
 const last_time = 1_000_000_000_000_000_000
 
-const timing = Timing { start_time: 0, kept_samples: 4 }
+const timing = Timing { start_time: 0, kept_samples: 4, max_gap: 2 * second }
 
 const usual = Settings {
   offsets: [0],
@@ -33,6 +35,17 @@ fn Run.sample(edit self, time: Int, length: Int, tension: Int = steady) {
   @take_rows()
 }
 
+fn Run.read(edit self, time: Int, reading: F32, sensor: Int = 0) -> TimedFiling {
+  @aligner.record_at(time, sensor, reading)
+}
+
+// Finishes the log, and returns the values that a sensor has in it.
+fn Run.finish(edit self, sensor: Int = 0) -> List<(Int, Value)> {
+  @aligner.finish()
+  @take_rows()
+  @rows.map(row => (row.0, row.1[sensor])).filter(row => row.1 is not :missing)
+}
+
 test "a timed sample moves the probe and makes rows due" {
   var run = Run.new()
   run.sample(second, 2_999_800)
@@ -50,9 +63,10 @@ test "a sample needs a time that's in range, and later than the last believed on
   expect run.aligner.depth() == bottom
 }
 
-test "without timing, a timed sample fails" {
+test "without timing, both timed calls fail" {
   var run = Run.new(Settings { ..usual, timing: none })
   expect run.aligner.move_at(each(-1, second), bottom, steady) fails :no_timing
+  expect run.read(each(-1, 0), 1.0) fails :no_timing
 }
 
 test "a sample's other failures come before those of timing" {
@@ -73,4 +87,99 @@ test "a doubted sample's time is forgotten, and a sample that fails doesn't add 
   expect run.aligner.is_doubted()
   run.sample(second, 2_950_000)
   expect not run.aligner.is_doubted()
+}
+
+test "a reading's other failures come before those of timing" {
+  var run = Run.new(each(usual, Settings { ..usual, timing: none }))
+  expect run.read(-1, 1.0, sensor: each(-1, 1)) fails :no_such_sensor
+  expect run.read(-1, F32.infinity()) fails :not_finite
+  run.aligner.finish()
+  expect run.read(-1, 1.0) fails :finished
+}
+
+const quarters: List<(Int, F32)> = [(1_000, 4.0), (250, 1.0), (750, 3.0), (500, 2.0)]
+
+const quarter_rows: List<(Int, Value)> = [
+  (2_999_900, :measured(1.0)),
+  (2_999_800, :measured(2.0)),
+  (2_999_700, :measured(3.0)),
+  (2_999_600, :measured(4.0)),
+]
+
+test "readings in any order are spread between two samples by their times" {
+  var run = Run.new()
+  run.sample(second, 2_999_600)
+  for (time, reading) in quarters { expect run.read(time * millisecond, reading) == :filed }
+  expect run.finish() == quarter_rows
+}
+
+test "a depth is rounded to the shallower micrometre, however late the clock" {
+  start_time = each(0, last_time - second)
+  var run = Run.new(Settings { ..usual, timing: Timing { ..timing, start_time } })
+  run.sample(start_time + second, 2_999_900)
+  expect run.read(start_time + 500_000, 1.0) == :filed
+  expect run.read(start_time + 500_001, 2.0) == :filed
+  expect run.finish() == [(3_000_000, :measured(1.0)), (2_999_900, :measured(2.0))]
+}
+
+test "a depth is rounded the same way on a reversal" {
+  var run = Run.new()
+  run.sample(second, 3_000_100)
+  expect run.read(499_999, 1.0) == :filed
+  expect run.read(500_000, 2.0) == :filed
+  expect run.finish() == [(3_000_100, :measured(2.0)), (3_000_000, :measured(1.0))]
+}
+
+test "the start is a believed sample, and a reading from before it is too late" {
+  var run = Run.new(Settings { ..usual, timing: Timing { ..timing, start_time: 5 } })
+  expect run.read(4, 1.0) == :too_late
+  expect run.read(5, 2.0) == :filed
+  expect run.finish() == [(3_000_000, :measured(2.0))]
+}
+
+test "a reading needs kept samples on either side, within the longest gap" {
+  var run = Run.new()
+  for count in 1..=4 { run.sample(count * second, 3_000_000 - count * 100) }
+  expect run.read(second - 1, 9.0) == :too_late
+  expect run.read(second, 1.0) == :filed
+  expect run.sample(4 * second, 2_999_500) fails :time_not_later
+  expect run.aligner.move_to(bottom, steady) fails :time_needed
+  expect run.read(each(-1, last_time + 1), 9.0) fails :time_out_of_range
+
+  run.sample(6 * second, 2_999_500)
+  run.sample(8 * second + 1, 2_999_400)
+  expect run.read(5_500 * millisecond, 2.0) == :filed
+  expect run.read(7 * second, 9.0) == :no_depth
+  expect run.read(8 * second + 1, 3.0) == :filed
+  expect run.finish()
+    == [(2_999_900, :measured(1.0)), (2_999_500, :measured(2.0)), (2_999_400, :measured(3.0))]
+}
+
+test "readings taken while stuck stay at one depth, though they arrive after the probe is free" {
+  var run = Run.new()
+  run.sample(second, 2_999_838, 15_300)
+  expect run.aligner.is_stuck() and run.aligner.depth() == bottom
+  run.sample(2 * second, 2_999_600)
+  run.sample(3 * second, 2_999_400)
+  for (time, reading) in [(1_250, 1), (1_750, 3), (2_000, 5), (2_500, 7)] {
+    expect run.read(time * millisecond, F32(reading)) == :filed
+  }
+
+  expect run.finish()
+    == [(3_000_000, :stuck(2.0)), (2_999_600, :measured(5.0)), (2_999_500, :measured(7.0))]
+}
+
+test "a reading is only marked from the time of the sample that judged the probe stuck" {
+  var run = Run.new()
+  run.sample(second, 2_999_838, 15_300)
+  time = each(500 * millisecond, second)
+  expect run.read(time, 1.0) == :filed
+  expect run.finish() == [(3_000_000, if time == second { :stuck(1.0) } else { :measured(1.0) })]
+}
+
+test "an untimed reading goes where the latest timed sample put the probe" {
+  var run = Run.new()
+  run.sample(10 * second, 2_999_600)
+  expect run.aligner.record(0, 1.0) == :filed
+  expect run.finish() == [(2_999_600, :measured(1.0))]
 }
