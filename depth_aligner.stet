@@ -14,6 +14,7 @@ import ./motion { Tracker, Winch }
 import ./ring { Cell, Ring }
 import ./trail { Fix, Place, Trail }
 import ./units { Depth, Tension }
+import ./waiting { Queue }
 
 pub const millimetre = units.millimetre
 pub const metre = units.metre
@@ -31,12 +32,15 @@ pub type Value = ring.Value
 pub type Time = units.Time
 pub type KeptSamples = trail.KeptSamples
 pub type Gap = trail.Gap
+pub type Room = waiting.Room
 
 pub data Timing {
   start_time: Time,
   // How many of the latest believed samples are kept. The start counts as one. A reading that's
   // older than all of them is too late.
   kept_samples: KeptSamples,
+  // How many readings can wait for a believed sample at or after their time.
+  max_waiting: Room,
   // A reading has no depth if the believed samples on either side of it are further apart than
   // this.
   max_gap: Gap,
@@ -72,8 +76,9 @@ pub data Settings {
 pub type Filing = filed | too_late | no_depth
 
 // A timed reading is also too late if it's older than the oldest kept sample. It has no depth if it
-// was taken in too long a gap, or between believed samples that had a doubted one between them.
-pub type TimedFiling = filed | too_late | no_depth | no_room
+// was taken in too long a gap, or between believed samples that had a doubted one between them. One
+// that's later than the last believed sample waits, or is refused if there's no room for it to.
+pub type TimedFiling = filed | too_late | no_depth | waiting | no_room
 
 // A call that fails changes nothing.
 pub type Problem =
@@ -134,6 +139,12 @@ pub unique type Aligner {
   internal readonly is_finished: Bool = false,
   // Only a log with timing has one.
   internal readonly trail: Trail?,
+  internal readonly queue: Queue,
+  // A sample can settle readings at rows that their rings won't reach until the rows that are due
+  // have been taken. Those cells are kept here, by sensor and row. No reading can begin to wait
+  // while rows are due, so this needs no more room than the queue has.
+  overflow: Map<(Int, Int), Cell>,
+  lost: Int = 0,
 }
   claim every sensor in @sensors {
     @lowest_offset <= sensor.offset <= @highest_offset
@@ -222,6 +233,10 @@ pub fn Aligner.new(settings: Settings, length: Int, tension: Int) -> Aligner fai
     ring: Ring.new(settings.ring_size(offset - lowest_offset)),
   })
 
+  room: Room = settings.timing?.max_waiting else 0
+  var overflow = Map<(Int, Int), Cell>()
+  overflow.reserve(room)
+
   first_row = row_at(start.length - lowest_offset + settings.reversal_margin, settings.step)
   Aligner {
     step: settings.step,
@@ -236,6 +251,8 @@ pub fn Aligner.new(settings: Settings, length: Int, tension: Int) -> Aligner fai
     next: first_row,
     held: first_row,
     trail: settings.timing.map(timing => timing.trail_from(start.length)),
+    queue: Queue.new(room),
+    overflow,
   }
 }
 
@@ -248,6 +265,12 @@ pub fn Aligner.is_stuck(self) -> Bool { @tracker.is_stuck() }
 
 // Whether the latest sample was doubted. If so, depth and is_stuck are as of the last that wasn't.
 pub fn Aligner.is_doubted(self) -> Bool { @screen.is_doubted() }
+
+pub fn Aligner.waiting_count(self) -> Size { @queue.size() }
+
+// How many readings waited, and then had no depth, were too late or were left when the log
+// finished.
+pub fn Aligner.lost_count(self) -> Int { @lost }
 
 // Makes a list of the right size for next_row to write to.
 pub fn Aligner.blank_row(self) -> List<Value> { List.filled(@sensors.size, Value.missing) }
@@ -273,11 +296,13 @@ pub fn Aligner.move_to(edit self, length: Int, tension: Int) fails Problem {
   @follow(now)
 }
 
-// In a log with timing, this takes the place of move_to.
+// In a log with timing, this takes the place of move_to. A sample that's believed also settles the
+// waiting readings up to its time, each of which is filed or else counted as lost.
 pub fn Aligner.move_at(edit self, time: Int, length: Int, tension: Int) fails Problem {
   if @is_finished { fail :finished }
   now = checked_winch(length, tension)
-  earlier = @trail?.latest() else fail :no_timing
+  before = @trail else fail :no_timing
+  (earlier, max_gap) = (before.latest(), before.max_gap)
   moment = Time.of(time) else fail :time_out_of_range
   if moment <= earlier.time { fail :time_not_later }
 
@@ -288,6 +313,11 @@ pub fn Aligner.move_at(edit self, time: Int, length: Int, tension: Int) fails Pr
   place = Place { depth: @tracker.depth, is_stuck: @is_stuck() }
   later = Fix { time: moment, place, follows_doubt }
   if edit @trail is some(kept) { kept.add(later) }
+
+  while @queue.pop_until(moment) is some(reading) {
+    found = trail.place_between(earlier, later, reading.time, max_gap)
+    if @file(reading.sensor, reading.value, found) is not :filed { @lost += 1 }
+  }
 }
 
 // Judges a sample, and moves the probe if it's believed.
@@ -352,16 +382,27 @@ pub fn Aligner.record_at(edit self, time: Int, sensor: Int, reading: F32) -> Tim
   @check_reading(sensor, reading)
   kept = @trail else fail :no_timing
   moment = Time.of(time) else fail :time_out_of_range
-  if moment > kept.latest().time { return :no_room }
+  if moment > kept.latest().time {
+    return if @queue.add(moment, sensor, reading) { :waiting } else { :no_room }
+  }
+
   if moment < kept.oldest().time { return :too_late }
   @file(sensor, reading, kept.place_at(moment))
 }
 
 fn Aligner.file(edit self, sensor: Size, reading: F32, place: Place?) -> TimedFiling {
   Place { depth, is_stuck } = place else return :no_depth
-  ahead = @next - row_at(depth - @sensors[sensor].offset, @step)
+  row = row_at(depth - @sensors[sensor].offset, @step)
+  ahead = @next - row
   if ahead < 0 { return :too_late }
-  @sensors[sensor].ring.add(ahead, reading, is_stuck)
+
+  if ahead < @sensors[sensor].ring.size() {
+    @sensors[sensor].ring.add(ahead, reading, is_stuck)
+  } else {
+    edit cell = @overflow.get_or_insert((sensor, row), Cell {})
+    cell = cell.plus(reading, is_stuck)
+  }
+
   :filed
 }
 
@@ -399,17 +440,34 @@ pub fn Aligner.next_row(edit self, edit values: [Value]) -> Int? {
 
   if not @has_row() { return none }
   for index in 0..values.size { values[index] = @sensors[index].ring.advance().value() }
+  if not @overflow.is_empty() {
+    for index in 0..@sensors.size {
+      reached = @next - @sensors[index].ring.size()
+      if @overflow.swap_remove((index, reached)) is some(cell) {
+        @sensors[index].ring.set_furthest(cell)
+      }
+    }
+  }
+
   depth = @next * @step
   @next -= 1
   depth
 }
 
 // Ends the log. Since no more readings can come, next_row then releases the rest of the rows, up to
-// the shallowest that any sensor has reached.
+// the shallowest that any sensor has reached. The readings that are still waiting are lost.
 pub fn Aligner.finish(edit self) {
   claim never allocates
-  claim identical(self, Aligner { ..old self, is_finished: true, held: @held })
+  claim identical(self, Aligner {
+    ..old self,
+    is_finished: true,
+    held: @held,
+    queue: @queue,
+    lost: @lost,
+  })
 
+  @lost += @queue.size()
+  @queue.clear()
   @is_finished = true
   @held = row_at(@highest - @highest_offset, @step) - 1
 }
@@ -473,7 +531,8 @@ internal spec fn Aligner.row_of(self, sensor: Int) -> Int {
 internal spec fn Aligner.cell(self, sensor: Int, row: Int) -> Cell {
   require 0 <= sensor < @sensors.size
 
-  @sensors[sensor].ring.at(@next - row)
+  if @next - row < @sensors[sensor].ring.size() { return @sensors[sensor].ring.at(@next - row) }
+  @overflow.get((sensor, row)) else Cell {}
 }
 
 // Whether every sensor has been more than the margin above the row's upper edge.

@@ -74,6 +74,9 @@ pub fn Ring.advance(edit self) -> Cell {
   cell
 }
 
+// Gives the row that has just come within reach the readings that were kept for it elsewhere.
+pub fn Ring.set_furthest(edit self, cell: Cell) { @cells[@slot(@cells.size - 1)] = cell }
+
 fn Ring.slot(self, ahead: Size) -> Size {
   require ahead <= @cells.size
 

@@ -49,7 +49,7 @@ pub fn Trail.place_at(self, time: Time) -> Place? {
   place_between(@fixes[low], @fixes[high], time, @max_gap)
 }
 
-fn place_between(earlier: Fix, later: Fix, time: Time, max_gap: Gap) -> Place? {
+pub fn place_between(earlier: Fix, later: Fix, time: Time, max_gap: Gap) -> Place? {
   proved require earlier.time <= time <= later.time
 
   if time == earlier.time { return earlier.place }

@@ -7,7 +7,7 @@ const bottom = 3_000 * metre
 const steady = 15_000
 const last_time = 1_000_000_000_000_000_000
 
-const timing = Timing { start_time: 0, kept_samples: 4, max_gap: 2 * second }
+const timing = Timing { start_time: 0, kept_samples: 4, max_waiting: 4, max_gap: 2 * second }
 
 const usual = Settings {
   offsets: [0],
@@ -38,6 +38,9 @@ fn Run.sample(edit self, time: Int, length: Int, tension: Int = steady) {
 fn Run.read(edit self, time: Int, reading: F32, sensor: Int = 0) -> TimedFiling {
   @aligner.record_at(time, sensor, reading)
 }
+
+// How many readings are waiting, and how many have been lost.
+fn Run.counts(self) -> (Int, Int) { (@aligner.waiting_count(), @aligner.lost_count()) }
 
 // Finishes the log, and returns the values that a sensor has in it.
 fn Run.finish(edit self, sensor: Int = 0) -> List<(Int, Value)> {
@@ -151,6 +154,7 @@ test "a reading needs kept samples on either side, within the longest gap" {
   expect run.read(5_500 * millisecond, 2.0) == :filed
   expect run.read(7 * second, 9.0) == :no_depth
   expect run.read(8 * second + 1, 3.0) == :filed
+  expect run.counts() == (0, 0)
   expect run.finish()
     == [(2_999_900, :measured(1.0)), (2_999_500, :measured(2.0)), (2_999_400, :measured(3.0))]
 }
@@ -182,4 +186,81 @@ test "an untimed reading goes where the latest timed sample put the probe" {
   run.sample(10 * second, 2_999_600)
   expect run.aligner.record(0, 1.0) == :filed
   expect run.finish() == [(2_999_600, :measured(1.0))]
+}
+
+test "readings wait for their sample while there's room, and go to the same rows" {
+  var run = Run.new()
+  for (time, reading) in quarters { expect run.read(time * millisecond, reading) == :waiting }
+  expect run.read(500 * millisecond, 9.0) == :no_room
+  expect run.counts() == (4, 0)
+  run.sample(second, 2_999_600)
+  expect run.counts() == (0, 0)
+  expect run.finish() == quarter_rows
+}
+
+test "with no room to wait, only readings up to the last sample are taken" {
+  var run = Run.new(Settings { ..usual, timing: Timing { ..timing, max_waiting: 0 } })
+  expect run.read(1, 1.0) == :no_room
+  expect run.read(0, 1.0) == :filed
+}
+
+test "a reading that waited is in time however far the probe has moved" {
+  var run = Run.new(Settings { ..usual, offsets: [0, 200 * millimetre], reversal_margin: 0 })
+  for (time, reading, sensor) in [(10, 1, 0), (500, 2, 0), (1_000, 3, 1), (1_500, 4, 1)] {
+    expect run.read(time * millisecond, F32(reading), sensor) == :waiting
+  }
+
+  run.sample(second, 2_990_000)
+  expect run.counts() == (1, 0)
+  expect run.rows.map(row => row.0) == List.filled_by(100, index => 3_000_000 - 100 * index)
+  expect run.read(500 * millisecond, 9.0) == :too_late
+
+  expect run.finish() == [(2_999_900, :measured(1.0)), (2_995_000, :measured(2.0))]
+  expect run.finish(sensor: 1) == [(2_989_800, :measured(3.0))]
+  expect run.rows.last() == (2_989_800, [:missing, :measured(3.0)])
+  expect run.counts() == (0, 1)
+}
+
+test "only the readings between the believed samples around a doubted one have no depth" {
+  var run = Run.new(Settings { ..usual, max_jump: metre })
+  run.sample(second, 2_999_800)
+  run.sample(each(1_500 * millisecond, last_time), 2_950_000)
+  expect run.aligner.record(0, 9.0) == :no_depth
+  expect run.read(500 * millisecond, 1.0) == :filed
+  expect run.read(1_200 * millisecond, 2.0) == :waiting
+  expect run.read(2 * second, 3.0) == :waiting
+
+  run.sample(2 * second, 2_999_600)
+  expect run.read(1_900 * millisecond, 9.0) == :no_depth
+  expect run.counts() == (0, 1)
+  expect run.finish() == [(2_999_900, :measured(1.0)), (2_999_600, :measured(3.0))]
+}
+
+test "a reading that waited is lost if a reversal took it to a row that has gone" {
+  var run = Run.new(Settings { ..usual, reversal_margin: 100 * millimetre })
+  run.sample(second, 2_999_000)
+  expect run.rows.map(row => row.0) == List.filled_by(10, index => 3_000_100 - 100 * index)
+  expect run.read(1_250 * millisecond, 1.0) == :waiting
+  expect run.read(1_750 * millisecond, 2.0) == :waiting
+  run.sample(2 * second, 2_999_400)
+  expect run.counts() == (0, 1)
+  expect run.finish() == [(2_999_100, :measured(1.0))]
+}
+
+test "settled readings keep until their rows are taken, even if their samples aren't kept" {
+  var run = Run.new(Settings {
+    ..usual,
+    reversal_margin: 0,
+    timing: Timing { ..timing, kept_samples: each(2, 4) },
+  })
+
+  expect run.read(500 * millisecond, 1.0) == :waiting
+  expect run.read(1_500 * millisecond, 2.0) == :waiting
+  run.aligner.move_at(second, 2_990 * metre, steady)
+  run.aligner.move_at(2 * second, 2_980 * metre, steady)
+  expect run.counts() == (0, 0)
+  expect run.read(2_500 * millisecond, 9.0) fails :rows_waiting
+
+  expect run.finish() == [(2_995_000, :measured(1.0)), (2_985_000, :measured(2.0))]
+  expect run.rows.size == 201 and run.counts() == (0, 0)
 }
