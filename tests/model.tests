@@ -4,9 +4,9 @@
 import depth_aligner { Aligner, Cable, Filing, Settings, Value }
 import ./judge { Judge }
 
-data Reading { sensor: Int, depth: Int, value: F32, is_stuck: Bool }
+pub data Reading { sensor: Int, depth: Int, value: F32, is_stuck: Bool }
 
-data Model {
+pub data Model {
   settings: Settings,
   judge: Judge,
   // Every depth that the probe has been at.
@@ -31,12 +31,12 @@ fn Model.is_reached(self, row: Int) -> Bool {
   @path.any(depth => @settings.offsets.any(offset => not @is_below(depth - offset, row)))
 }
 
-fn Model.has_row(self) -> Bool {
+pub fn Model.has_row(self) -> Bool {
   if @is_finished { @is_reached(@open) } else { @is_cleared(@open) }
 }
 
 // The log begins with the deepest row that isn't cleared already.
-fn Model.new(settings: Settings, depth: Int) -> Model {
+pub fn Model.new(settings: Settings, depth: Int) -> Model {
   var model = Model {
     settings,
     judge: Judge.new(settings, depth, 0),
@@ -48,16 +48,20 @@ fn Model.new(settings: Settings, depth: Int) -> Model {
   model
 }
 
-fn Model.move_to(edit self, length: Int, tension: Int) {
+pub fn Model.move_to(edit self, length: Int, tension: Int) {
   @judge.move_to(length, tension)
   @path.push(@judge.depth())
 }
 
 fn Model.record(edit self, sensor: Int, value: F32) -> Filing {
   if @judge.is_doubted() { return :no_depth }
-  depth = @path[@path.size - 1] - @settings.offsets[sensor]
+  @file(sensor, value, @path[@path.size - 1], @judge.is_stuck())
+}
+
+pub fn Model.file(edit self, sensor: Int, value: F32, probe_depth: Int, is_stuck: Bool) -> Filing {
+  depth = probe_depth - @settings.offsets[sensor]
   if @is_below(depth, @open) { return :too_late }
-  @readings.push(Reading { sensor, depth, value, is_stuck: @judge.is_stuck() })
+  @readings.push(Reading { sensor, depth, value, is_stuck })
   :filed
 }
 
@@ -76,7 +80,7 @@ fn Model.value(self, sensor: Int, row: Int) -> Value {
 }
 
 // Asks for one row, and returns whether there was one.
-fn compare_row(edit aligner: Aligner, edit model: Model) -> Bool {
+pub fn compare_row(edit aligner: Aligner, edit model: Model) -> Bool {
   var values = aligner.blank_row()
   depth = aligner.next_row(edit values)
   if not model.has_row() {
@@ -91,7 +95,7 @@ fn compare_row(edit aligner: Aligner, edit model: Model) -> Bool {
   true
 }
 
-fn compare_readings(edit aligner: Aligner, edit model: Model, value: F32) {
+pub fn compare_readings(edit aligner: Aligner, edit model: Model, value: F32) {
   for sensor in 0..model.settings.offsets.size {
     if model.has_row() {
       expect aligner.record(sensor, value) fails :rows_waiting
@@ -104,9 +108,9 @@ fn compare_readings(edit aligner: Aligner, edit model: Model, value: F32) {
 
 // A metre of this cable stretches by a micrometre for each newton. The sensors start nearly a metre
 // above the probe's depth, so that they often rise past a depth of zero.
-const cable = Cable { stretch: 1_000, weight: 0 }
-const start = 1_000_000
-const least_offset = start - 150
+pub const cable = Cable { stretch: 1_000, weight: 0 }
+pub const start = 1_000_000
+pub const least_offset = start - 150
 
 type Short = Int where 0 <= it <= 30
 type Offsets = List<Short> where 1 <= it.size <= 4
