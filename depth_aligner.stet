@@ -8,6 +8,7 @@ pub module
 
 must only panic explicitly
 
+import hint
 import ./doubt { Screen }
 import ./grid { Distance, Split, locate, nearest_row, row_at, split }
 import ./motion { Tracker, Winch }
@@ -325,7 +326,7 @@ fn Aligner.follow(edit self, now: Winch) {
   @screen.update(@tracker.cable, @tracker.start, now)
   if @screen.is_doubted() { return }
 
-  @tracker.update(now)
+  @tracker.update(now, @screen.believed_depth)
   @position = locate(@tracker.depth, @step)
   @highest = min(@highest, @tracker.depth)
   @held = row_at(@highest - @lowest_offset + @reversal_margin, @step)
@@ -440,18 +441,21 @@ pub fn Aligner.next_row(edit self, edit values: [Value]) -> Int? {
 
   if not @has_row() { return none }
   for index in 0..values.size { values[index] = @sensors[index].ring.advance().value() }
-  if not @overflow.is_empty() {
-    for index in 0..@sensors.size {
-      reached = @next - @sensors[index].ring.size()
-      if @overflow.swap_remove((index, reached)) is some(cell) {
-        @sensors[index].ring.set_furthest(cell)
-      }
-    }
-  }
-
+  if not @overflow.is_empty() { refill(edit @sensors, edit @overflow, @next) }
   depth = @next * @step
   @next -= 1
   depth
+}
+
+// Releasing a row brings one more within each ring's reach. This moves in any cells that those
+// have.
+fn refill(edit sensors: [Sensor], edit overflow: Map<(Int, Int), Cell>, released: Distance) {
+  // Inlined, this slows the caller's loop even in a log without timing.
+  hint.no_inline()
+  for index in 0..sensors.size {
+    row = released - sensors[index].ring.size()
+    if overflow.swap_remove((index, row)) is some(cell) { sensors[index].ring.set_furthest(cell) }
+  }
 }
 
 // Ends the log. Since no more readings can come, next_row then releases the rest of the rows, up to

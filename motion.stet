@@ -91,7 +91,9 @@ pub fn Tracker.is_stuck(self) -> Bool {
   @grip is :stuck(_)
 }
 
-pub fn Tracker.update(edit self, now: Winch) {
+// The caller has already worked out the sample's own depth, to decide whether to believe it.
+pub fn Tracker.update(edit self, now: Winch, own_depth: Depth) {
+  proved require own_depth == @cable.true_depth(@start, now)
   claim @depth == if @is_stuck() { old @depth } else { @cable.true_depth(@start, now) }
   claim @follows_from(old self, now)
   claim @cable == old @cable and @sticking_rise == old @sticking_rise and @start == old @start
@@ -112,7 +114,7 @@ pub fn Tracker.update(edit self, now: Winch) {
     }
   }
 
-  if not @is_stuck() { @depth = @cable.true_depth(@start, now) }
+  if not @is_stuck() { @depth = own_depth }
 }
 
 fn Tracker.is_over(self, spell: Spell, now: Winch) -> Bool {

@@ -33,7 +33,8 @@ fn tracker() -> Tracker { Tracker.new(wireline, 200, deep) }
 
 // Both numbers are totals since the start. Returns whether the probe is then judged stuck.
 fn Tracker.pull(edit self, millimetres: Int, newtons: Int) -> Bool {
-  @update(Winch { length: deep.length - millimetres * millimetre, tension: deep.tension + newtons })
+  now = Winch { length: deep.length - millimetres * millimetre, tension: deep.tension + newtons }
+  @update(now, @cable.true_depth(@start, now))
   @is_stuck()
 }
 
