@@ -117,6 +117,9 @@ Problem is Shown {
 
 type Sensor { offset: Length, split_offset: Split, ring: Ring }
 
+// Cells, by sensor and row.
+type Overflow = Map<(Int, Int), Cell>
+
 // Rows are numbered by their depth in steps, so their numbers fall as the log goes on.
 pub unique type Aligner {
   internal readonly step: Step,
@@ -142,9 +145,9 @@ pub unique type Aligner {
   internal readonly trail: Trail?,
   internal readonly queue: Queue,
   // A sample can settle readings at rows that their rings won't reach until the rows that are due
-  // have been taken. Those cells are kept here, by sensor and row. No reading can begin to wait
+  // have been taken. Those cells are kept here. No reading can begin to wait
   // while rows are due, so this needs no more room than the queue has.
-  overflow: Map<(Int, Int), Cell>,
+  overflow: Overflow,
   lost: Int = 0,
 }
   claim every sensor in @sensors {
@@ -165,6 +168,24 @@ pub unique type Aligner {
     }
 
   claim @held <= @next and @next * @step <= 3 * units.max_length
+
+  claim if @trail is some(kept) {
+    kept.stays_below(@highest) and every reading in @queue.readings() {
+      reading.sensor < @sensors.size and reading.time > kept.latest().time
+    }
+  } else {
+    @queue.room == 0
+  }
+
+  claim every key, _ in @overflow {
+    0 <= key.0 < @sensors.size
+      and nearest_row(@highest - @sensors[key.0].offset, @step)
+        <= key.1
+        <= @next - @sensors[key.0].ring.size()
+  }
+
+  claim @queue.size() + @overflow.size <= @queue.room
+  claim 0 <= @lost <= @queue.arrivals - @queue.size()
 
   // The settings and the start never change, and only next_row moves on to another row.
   claim every pub method { @has_setup_of(old self) }
@@ -235,7 +256,7 @@ pub fn Aligner.new(settings: Settings, length: Int, tension: Int) -> Aligner fai
   })
 
   room: Room = settings.timing?.max_waiting else 0
-  var overflow = Map<(Int, Int), Cell>()
+  var overflow = Overflow()
   overflow.reserve(room)
 
   first_row = row_at(start.length - lowest_offset + settings.reversal_margin, settings.step)
@@ -313,16 +334,31 @@ pub fn Aligner.move_at(edit self, time: Int, length: Int, tension: Int) fails Pr
 
   place = Place { depth: @tracker.depth, is_stuck: @is_stuck() }
   later = Fix { time: moment, place, follows_doubt }
-  if edit @trail is some(kept) { kept.add(later) }
-
   while @queue.pop_until(moment) is some(reading) {
+    invariant every other in @queue.readings() { other.time > earlier.time }
+
     found = trail.place_between(earlier, later, reading.time, max_gap)
     if @file(reading.sensor, reading.value, found) is not :filed { @lost += 1 }
   }
+
+  prove every reading in @queue.readings() { reading.time > moment }
+  if edit @trail is some(kept) { kept.add(later) }
 }
 
 // Judges a sample, and moves the probe if it's believed.
 fn Aligner.follow(edit self, now: Winch) {
+  proved require not @is_finished
+  claim identical(self, Aligner {
+    ..old self,
+    screen: @screen,
+    tracker: @tracker,
+    position: @position,
+    highest: @highest,
+    held: @held,
+  })
+
+  claim @highest == min(old @highest, @depth())
+
   @screen.update(@tracker.cable, @tracker.start, now)
   if @screen.is_doubted() { return }
 
@@ -383,6 +419,8 @@ pub fn Aligner.record_at(edit self, time: Int, sensor: Int, reading: F32) -> Tim
   @check_reading(sensor, reading)
   kept = @trail else fail :no_timing
   moment = Time.of(time) else fail :time_out_of_range
+
+  proof overflow_needs_due_rows(self)
   if moment > kept.latest().time {
     return if @queue.add(moment, sensor, reading) { :waiting } else { :no_room }
   }
@@ -392,6 +430,13 @@ pub fn Aligner.record_at(edit self, time: Int, sensor: Int, reading: F32) -> Tim
 }
 
 fn Aligner.file(edit self, sensor: Size, reading: F32, place: Place?) -> TimedFiling {
+  proved require sensor < @sensors.size
+  proved require if place is some(found) { @highest <= found.depth }
+  proved require not @has_row() or @queue.size() + @overflow.size < @queue.room
+  claim identical(self, Aligner { ..old self, sensors: @sensors, overflow: @overflow })
+    and @has_setup_of(old self)
+
+  proof overflow_needs_due_rows(self)
   Place { depth, is_stuck } = place else return :no_depth
   row = row_at(depth - @sensors[sensor].offset, @step)
   ahead = @next - row
@@ -408,6 +453,8 @@ fn Aligner.file(edit self, sensor: Size, reading: F32, place: Place?) -> TimedFi
 }
 
 fn Aligner.check_reading(self, sensor: Int, reading: F32) fails Problem {
+  claim if succeeds { 0 <= sensor < @sensors.size }
+
   if @is_finished { fail :finished }
   if not 0 <= sensor < @sensors.size { fail :no_such_sensor }
   if not reading.is_finite() { fail :not_finite }
@@ -423,7 +470,7 @@ pub fn Aligner.next_row(edit self, edit values: [Value]) -> Int? {
   claim never allocates
   claim (result is not none)
     == if @is_finished { @is_reached(old @next) } else { @is_cleared(old @next) }
-  claim identical(self, Aligner { ..old self, sensors: @sensors, next: @next })
+  claim identical(self, Aligner { ..old self, sensors: @sensors, overflow: @overflow, next: @next })
   claim if result is some(depth) {
     depth == old @next * @step and @next == old @next - 1 and every sensor, value in values {
       identical(value, (old self).cell(sensor, old @next).value())
@@ -449,10 +496,14 @@ pub fn Aligner.next_row(edit self, edit values: [Value]) -> Int? {
 
 // Releasing a row brings one more within each ring's reach. This moves in any cells that those
 // have.
-fn refill(edit sensors: [Sensor], edit overflow: Map<(Int, Int), Cell>, released: Distance) {
+fn refill(edit sensors: [Sensor], edit overflow: Overflow, released: Distance) {
+  claim is_refilled(sensors, overflow, old sensors, old overflow, released, sensors.size)
+
   // Inlined, this slows the caller's loop even in a log without timing.
   hint.no_inline()
   for index in 0..sensors.size {
+    invariant is_refilled(sensors, overflow, old sensors, old overflow, released, index)
+
     row = released - sensors[index].ring.size()
     if overflow.swap_remove((index, row)) is some(cell) { sensors[index].ring.set_furthest(cell) }
   }
@@ -509,6 +560,7 @@ spec fn Settings.cells_needed(self, lowest_offset: Int) -> Int {
 // Whether the depth is this length of cable, plus its stretch under this tension.
 spec fn Aligner.has_depth_of(self, length: Int, tension: Int) -> Bool {
   is_in_range(length, tension)
+    and @tracker.depth == @tracker.cable.true_depth(@tracker.start, Winch { length, tension })
     and @tracker.cable.puts_probe_at(@tracker.depth, @tracker.start, Winch { length, tension })
 }
 
@@ -522,6 +574,44 @@ spec fn Aligner.measures_jumps_from(self, length: Int, tension: Int) -> Bool {
   is_in_range(length, tension)
     and @screen.believed_depth
       == @tracker.cable.true_depth(@tracker.start, Winch { length, tension })
+}
+
+// Whether the first `done` sensors have taken their furthest cells, and nothing else has changed.
+spec fn is_refilled(
+  sensors: [Sensor],
+  overflow: Overflow,
+  before: [Sensor],
+  had: Overflow,
+  released: Distance,
+  done: Int,
+) -> Bool {
+  sensors.size == before.size
+    and overflow.size <= had.size
+    and (every index, sensor in sensors {
+      size = before[index].ring.size()
+      sensor.offset == before[index].offset
+        and sensor.split_offset == before[index].split_offset
+        and sensor.ring.size() == size
+        and every ahead: Int {
+          identical(
+            sensor.ring.at(ahead),
+            if index < done
+                and ahead == size - 1
+                and had.get((index, released - size)) is some(cell) {
+              cell
+            } else {
+              before[index].ring.at(ahead)
+            },
+          )
+        }
+    })
+    and every key: (Int, Int) {
+      if 0 <= key.0 < min(done, before.size) and key.1 == released - before[key.0].ring.size() {
+        not overflow.has(key)
+      } else {
+        identical(overflow.get(key), had.get(key))
+      }
+    }
 }
 
 // The row that a sensor is at now.
@@ -557,6 +647,9 @@ spec fn Aligner.has_setup_of(self, other: Aligner) -> Bool {
     and @tracker.cable == other.tracker.cable
     and @tracker.sticking_rise == other.tracker.sticking_rise
     and @tracker.start == other.tracker.start
+    and @trail?.kept == other.trail?.kept
+    and @trail?.max_gap == other.trail?.max_gap
+    and @queue.room == other.queue.room
     and @sensors.size == other.sensors.size
     and every index, sensor in @sensors { sensor.offset == other.sensors[index].offset }
 }
@@ -573,4 +666,15 @@ internal spec fn Aligner.has_log_of(self, other: Aligner) -> Bool {
     and every sensor in 0..@sensors.size {
       every row: Int { identical(@cell(sensor, row), other.cell(sensor, row)) }
     }
+}
+
+// Once the rows that are due have been taken, each ring reaches every row that its sensor has.
+proof fn overflow_needs_due_rows(aligner: Aligner) {
+  claim aligner.has_row() or every sensor in aligner.sensors {
+    aligner.next - sensor.ring.size() < nearest_row(aligner.highest - sensor.offset, aligner.step)
+  }
+
+  claim aligner.has_row() or aligner.overflow.is_empty()
+
+  prove aligner.overflow.is_empty() or aligner.overflow.has(aligner.overflow.key_at(0))
 }

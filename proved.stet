@@ -128,7 +128,8 @@ pub fn with_and_without_doubt(
 
 fn call_both(edit aligner: Aligner, edit plain: Aligner, call: Call) -> (Row?, Row?) {
   proved require aligner.has_log_of(plain) and believes_all(plain)
-  claim aligner.has_log_of(plain) and believes_all(plain) and identical(result.0, result.1)
+  claim aligner.has_log_of(plain) by { cases call }
+  claim believes_all(plain) and identical(result.0, result.1)
 
   row = row_from(edit aligner, call)
   is_left_out = aligner.is_doubted() and call is :move_to(_, _) | :record(_, _)
@@ -149,7 +150,7 @@ spec fn believes_all(aligner: Aligner) -> Bool {
 // returns how many go by before the next that's believed.
 pub fn one_doubt(edit aligner: Aligner, samples: [Winch]) -> Size {
   proved require not aligner.is_doubted()
-  claim succeeds or aligner.is_finished
+  claim succeeds or refuses_move_to(aligner)
   claim if succeeds {
     result <= samples.size
       and (result == samples.size or is_credible(old aligner, samples, result))
@@ -174,6 +175,10 @@ pub fn one_doubt(edit aligner: Aligner, samples: [Winch]) -> Size {
   }
 
   samples.size
+}
+
+spec fn refuses_move_to(aligner: Aligner) -> Bool {
+  aligner.is_finished or aligner.trail is not none
 }
 
 // It isn't slack, and it's either near the last believed sample or the third running to agree.
@@ -244,7 +249,7 @@ pub fn on_a_snag(edit aligner: Aligner, samples: [Winch]) {
       and aligner.tracker.cable.is_pulled(samples[index - 1], samples[index])
   }
 
-  claim succeeds or aligner.is_finished or aligner.is_doubted()
+  claim succeeds or refuses_move_to(aligner) or aligner.is_doubted()
   claim if succeeds {
     aligner.is_stuck() == (samples[samples.size - 1].tension >= samples[0].tension + enough)
   }
@@ -270,7 +275,7 @@ pub fn moving_on(edit aligner: Aligner, peak: Winch, samples: [Winch]) -> Bool {
     sample.length <= peak.length and sample.tension <= peak.tension
   }
 
-  claim succeeds or aligner.is_finished or aligner.is_doubted()
+  claim succeeds or refuses_move_to(aligner) or aligner.is_doubted()
   claim if succeeds {
     result or every sample in samples { is_near_peak(cable, enough, peak, sample) }
   }
@@ -323,7 +328,7 @@ pub fn after_hardest_pull(
   proved require not aligner.is_stuck()
   proved require every sample in earlier { aligner.tracker.cable.is_pulled(sample, hardest) }
   proved require every sample in later { not aligner.tracker.cable.is_pulled(hardest, sample) }
-  claim succeeds or aligner.is_finished or aligner.is_doubted()
+  claim succeeds or refuses_move_to(aligner) or aligner.is_doubted()
   claim if succeeds {
     result <= later.size
       and every sample in later[..result] { cable.could_be_still(hardest, sample, enough) }
@@ -353,7 +358,7 @@ pub fn after_hardest_pull(
 pub fn one_spell(edit aligner: Aligner, last_free: Winch, samples: [Winch]) -> Size {
   spec cable = old aligner.tracker.cable
   spec enough = old aligner.tracker.sticking_rise
-  claim succeeds or aligner.is_finished or aligner.is_doubted()
+  claim succeeds or refuses_move_to(aligner) or aligner.is_doubted()
   claim if succeeds {
     result <= samples.size
       and every sample in samples[..result] { is_within_stretch(cable, enough, last_free, sample) }

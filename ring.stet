@@ -75,7 +75,14 @@ pub fn Ring.advance(edit self) -> Cell {
 }
 
 // Gives the row that has just come within reach the readings that were kept for it elsewhere.
-pub fn Ring.set_furthest(edit self, cell: Cell) { @cells[@slot(@cells.size - 1)] = cell }
+pub fn Ring.set_furthest(edit self, cell: Cell) {
+  claim @size() == (old self).size() and identical(@at(@size() - 1), cell)
+  claim every other: Int {
+    other == @size() - 1 or identical(@at(other), (old self).at(other))
+  }
+
+  @cells[@slot(@cells.size - 1)] = cell
+}
 
 fn Ring.slot(self, ahead: Size) -> Size {
   require ahead <= @cells.size

@@ -19,6 +19,9 @@ pub type Trail {
   pub readonly fixes: Deque<Fix>,
 }
   claim 1 <= @fixes.size <= @kept
+  claim every later in 0..@fixes.size {
+    every earlier in 0..later { @fixes[earlier].time < @fixes[later].time }
+  }
 
 pub fn Trail.new(kept: KeptSamples, max_gap: Gap, start: Fix) -> Trail {
   var fixes = Deque<Fix>()
@@ -32,16 +35,30 @@ pub fn Trail.oldest(self) -> Fix { @fixes[0] }
 pub fn Trail.latest(self) -> Fix { @fixes[@fixes.size - 1] }
 
 pub fn Trail.add(edit self, fix: Fix) {
+  proved require fix.time > @latest().time
+  claim @follows_from(old self, fix) and @latest() == fix
+  claim every depth: Int {
+    if (old self).stays_below(depth) and depth <= fix.place.depth { @stays_below(depth) }
+  }
+
   if @fixes.size == @kept { @fixes.pop_front() }
+  spec dropped = old @fixes.size - @fixes.size
+  prove every index in 0..@fixes.size { @fixes[index] == (old @fixes)[index + dropped] }
   @fixes.push_back(fix)
+  prove every index in 0..@fixes.size - 1 { @fixes[index] == (old @fixes)[index + dropped] }
 }
 
 // Where the probe was at this time, or none if that can't be known.
 pub fn Trail.place_at(self, time: Time) -> Place? {
   proved require @oldest().time <= time <= @latest().time
+  claim if result is some(place) {
+    any index in 0..@fixes.size { @fixes[index].place.depth <= place.depth }
+  }
 
   var low = 0, high = @fixes.size - 1
   while high - low > 1 {
+    invariant 0 <= low <= high < @fixes.size and @fixes[low].time <= time <= @fixes[high].time
+
     middle = (low + high) / 2
     if @fixes[middle].time <= time { low = middle } else { high = middle }
   }
@@ -51,6 +68,13 @@ pub fn Trail.place_at(self, time: Time) -> Place? {
 
 pub fn place_between(earlier: Fix, later: Fix, time: Time, max_gap: Gap) -> Place? {
   proved require earlier.time <= time <= later.time
+
+  // The probe is never put beyond where either sample left it.
+  claim if result is some(place) {
+    min(earlier.place.depth, later.place.depth)
+      <= place.depth
+      <= max(earlier.place.depth, later.place.depth)
+  }
 
   if time == earlier.time { return earlier.place }
   if time == later.time { return later.place }
@@ -62,4 +86,18 @@ pub fn place_between(earlier: Fix, later: Fix, time: Time, max_gap: Gap) -> Plac
   travel =
     (later.place.depth - earlier.place.depth).mul_div(time - earlier.time, gap, :floor) else never
   Place { depth: earlier.place.depth + travel, is_stuck: false }
+}
+
+// The claims are written in terms of these definitions, which share nothing with the code.
+
+// Whether this has the latest fixes, as many as are kept, after one more was added.
+pub spec fn Trail.follows_from(self, before: Trail, fix: Fix) -> Bool {
+  all = before.fixes.items() + [fix]
+  @kept == before.kept
+    and @max_gap == before.max_gap
+    and @fixes.items() == all[max(0, all.size - @kept)..]
+}
+
+pub spec fn Trail.stays_below(self, depth: Int) -> Bool {
+  every index in 0..@fixes.size { depth <= @fixes[index].place.depth }
 }

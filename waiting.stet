@@ -8,7 +8,10 @@ pub type Room = Int where 0 <= it <= 1_000_000
 pub data Reading { time: Time, arrival: Int, sensor: Size, value: F32 }
 
 pub type Queue { pub readonly room: Room, pub readonly arrivals: Int = 0, heap: Heap<Reading> }
-  claim @heap.size <= @room
+  claim @heap.size <= @room and is_heap(@heap.items(), is_before)
+
+// They're in no useful order.
+pub spec fn Queue.readings(self) -> [Reading] { @heap.items() }
 
 pub fn Queue.new(room: Room) -> Queue {
   var heap = Heap<Reading>()
@@ -20,6 +23,17 @@ pub fn Queue.size(self) -> Size { @heap.size }
 
 // Returns false if there's no room.
 pub fn Queue.add(edit self, time: Time, sensor: Size, value: F32) -> Bool {
+  claim result == ((old self).size() < @room) and @room == old @room
+  claim if result {
+    @arrivals == old @arrivals + 1
+      and is_permutation(
+        @readings(),
+        (old self).readings() + [Reading { time, arrival: old @arrivals, sensor, value }],
+      )
+  } else {
+    identical(self, old self)
+  }
+
   if @heap.size == @room { return false }
   @heap.push(Reading { time, arrival: @arrivals, sensor, value }, is_before)
   @arrivals += 1
@@ -28,6 +42,13 @@ pub fn Queue.add(edit self, time: Time, sensor: Size, value: F32) -> Bool {
 
 // Removes the earliest reading, if it's no later than this.
 pub fn Queue.pop_until(edit self, time: Time) -> Reading? {
+  claim @room == old @room and @arrivals == old @arrivals
+  claim if result is some(reading) {
+    reading.time <= time and is_permutation(@readings() + [reading], (old self).readings())
+  } else {
+    identical(self, old self) and every reading in @readings() { reading.time > time }
+  }
+
   if (try @heap.peek()).time > time { return none }
   @heap.pop(is_before)
 }
