@@ -13,7 +13,7 @@ import ./doubt { Screen }
 import ./grid { Distance, Split, locate, nearest_row, row_at, split }
 import ./motion { Tracker, Winch }
 import ./ring { Cell, Ring }
-import ./trail { Fix, Place, Trail }
+import ./trail { Fix, Leg, Place, Spot, Trail, as_spot }
 import ./units { Depth, Tension }
 import ./waiting { Queue }
 
@@ -337,7 +337,7 @@ pub fn Aligner.move_at(edit self, time: Int, length: Int, tension: Int) fails Pr
   while @queue.pop_until(moment) is some(reading) {
     invariant every other in @queue.readings() { other.time > earlier.time }
 
-    found = trail.place_between(earlier, later, reading.time, max_gap)
+    found = Leg { earlier, later, max_gap }.place_at(reading.time)
     if @file(reading.sensor, reading.value, found) is not :filed { @lost += 1 }
   }
 
@@ -416,6 +416,38 @@ pub fn Aligner.record(edit self, sensor: Int, reading: F32) -> Filing fails Prob
 // Files a reading at the depth where its sensor was at this time. Readings can come in any order.
 pub fn Aligner.record_at(edit self, time: Int, sensor: Int, reading: F32) -> TimedFiling
     fails Problem {
+  claim succeeds
+    == (0 <= sensor < @sensors.size
+      and reading.is_finite()
+      and not @is_finished
+      and not @has_row()
+      and @trail is not none
+      and is_time(time))
+  claim identical(self, Aligner {
+    ..old self,
+    sensors: @sensors,
+    overflow: @overflow,
+    queue: @queue,
+  })
+
+  claim if fails or result is :too_late | :no_depth | :no_room { identical(self, old self) }
+  claim if succeeds and @trail is some(kept) {
+    if time > kept.latest().time {
+      result == if (old self).waiting_count() < @queue.room { :waiting } else { :no_room }
+    } else if time < kept.oldest().time {
+      result is :too_late
+    } else {
+      result == @filing_of(sensor, kept.spot_at(time))
+        and @has_filed(old self, sensor, reading, kept.spot_at(time))
+        and identical(@queue, old @queue)
+    }
+  }
+
+  claim if succeeds and result is :waiting {
+    identical(self, Aligner { ..old self, queue: @queue })
+      and @queue.has_added(old @queue, time, sensor, reading)
+  }
+
   @check_reading(sensor, reading)
   kept = @trail else fail :no_timing
   moment = Time.of(time) else fail :time_out_of_range
@@ -435,6 +467,10 @@ fn Aligner.file(edit self, sensor: Size, reading: F32, place: Place?) -> TimedFi
   proved require not @has_row() or @queue.size() + @overflow.size < @queue.room
   claim identical(self, Aligner { ..old self, sensors: @sensors, overflow: @overflow })
     and @has_setup_of(old self)
+  claim result == @filing_of(sensor, as_spot(place))
+    and @has_filed(old self, sensor, reading, as_spot(place))
+  claim result is :filed or identical(self, old self)
+  claim @overflow.size <= old @overflow.size + 1
 
   proof overflow_needs_due_rows(self)
   Place { depth, is_stuck } = place else return :no_depth
@@ -553,6 +589,8 @@ spec fn is_in_range(length: Int, tension: Int) -> Bool {
   0 <= length <= 50_000 * metre and -500_000 <= tension <= 500_000
 }
 
+spec fn is_time(time: Int) -> Bool { 0 <= time <= 1_000_000_000 * 1_000_000_000 }
+
 spec fn Settings.cells_needed(self, lowest_offset: Int) -> Int {
   @offsets.sum(offset => (offset - lowest_offset + @reversal_margin).ceil_div(@step) + 1)
 }
@@ -574,6 +612,37 @@ spec fn Aligner.measures_jumps_from(self, length: Int, tension: Int) -> Bool {
   is_in_range(length, tension)
     and @screen.believed_depth
       == @tracker.cable.true_depth(@tracker.start, Winch { length, tension })
+}
+
+// What becomes of a reading that was taken here.
+spec fn Aligner.filing_of(self, sensor: Int, spot: Spot?) -> TimedFiling {
+  require 0 <= sensor < @sensors.size
+
+  found = spot else return :no_depth
+  if @row_for(sensor, found) <= @next { :filed } else { :too_late }
+}
+
+// Whether the reading has been added to its own row, if that's still open, and to no other.
+spec fn Aligner.has_filed(self, before: Aligner, sensor: Int, reading: F32, spot: Spot?) -> Bool {
+  @sensors.size == before.sensors.size and every other in 0..@sensors.size {
+    every row: Int {
+      if spot is some(found)
+          and other == sensor
+          and row == @row_for(other, found)
+          and row <= @next {
+        identical(@cell(other, row), before.cell(other, row).plus(reading, found.is_stuck))
+      } else {
+        identical(@cell(other, row), before.cell(other, row))
+      }
+    }
+  }
+}
+
+// The row that a sensor is at when the probe is here.
+internal spec fn Aligner.row_for(self, sensor: Int, spot: Spot) -> Int {
+  require 0 <= sensor < @sensors.size
+
+  nearest_row(spot.depth - @sensors[sensor].offset, @step)
 }
 
 // Whether the first `done` sensors have taken their furthest cells, and nothing else has changed.

@@ -12,6 +12,9 @@ pub data Place { depth: Depth, is_stuck: Bool }
 // What a believed sample left, and whether the sample that was reported before it was doubted.
 pub data Fix { time: Time, place: Place, follows_doubt: Bool = false }
 
+// The way from one believed sample to the next.
+pub data Leg { earlier: Fix, later: Fix, max_gap: Gap }
+
 // The fixes are oldest first.
 pub type Trail {
   pub readonly kept: KeptSamples,
@@ -51,44 +54,92 @@ pub fn Trail.add(edit self, fix: Fix) {
 // Where the probe was at this time, or none if that can't be known.
 pub fn Trail.place_at(self, time: Time) -> Place? {
   proved require @oldest().time <= time <= @latest().time
+  claim as_spot(result) == @spot_at(time)
   claim if result is some(place) {
     any index in 0..@fixes.size { @fixes[index].place.depth <= place.depth }
   }
 
   var low = 0, high = @fixes.size - 1
   while high - low > 1 {
+    invariant low < high or high == 0
     invariant 0 <= low <= high < @fixes.size and @fixes[low].time <= time <= @fixes[high].time
 
     middle = (low + high) / 2
     if @fixes[middle].time <= time { low = middle } else { high = middle }
   }
 
-  place_between(@fixes[low], @fixes[high], time, @max_gap)
+  proof spot_is_on_leg(self, high, time)
+  Leg { earlier: @fixes[low], later: @fixes[high], max_gap: @max_gap }.place_at(time)
 }
 
-pub fn place_between(earlier: Fix, later: Fix, time: Time, max_gap: Gap) -> Place? {
-  proved require earlier.time <= time <= later.time
+pub fn Leg.place_at(self, time: Time) -> Place? {
+  proved require @earlier.time <= time <= @later.time
+  claim as_spot(result) == @spot_at(time)
 
   // The probe is never put beyond where either sample left it.
   claim if result is some(place) {
-    min(earlier.place.depth, later.place.depth)
+    min(@earlier.place.depth, @later.place.depth)
       <= place.depth
-      <= max(earlier.place.depth, later.place.depth)
+      <= max(@earlier.place.depth, @later.place.depth)
   }
 
-  if time == earlier.time { return earlier.place }
-  if time == later.time { return later.place }
+  // Readings that are taken while it's judged stuck are never spread.
+  claim if result is some(place) and @earlier.place.is_stuck and time < @later.time {
+    place == @earlier.place
+  }
 
-  gap = later.time - earlier.time
-  if gap > max_gap or later.follows_doubt { return none }
-  if earlier.place.is_stuck { return earlier.place }
+  if time == @earlier.time { return @earlier.place }
+  if time == @later.time { return @later.place }
 
-  travel =
-    (later.place.depth - earlier.place.depth).mul_div(time - earlier.time, gap, :floor) else never
-  Place { depth: earlier.place.depth + travel, is_stuck: false }
+  gap = @later.time - @earlier.time
+  if gap > @max_gap or @later.follows_doubt { return none }
+  if @earlier.place.is_stuck { return @earlier.place }
+
+  travel = @later.place.depth - @earlier.place.depth
+  so_far = travel.mul_div(time - @earlier.time, gap, :floor) else never
+  proof line_is_weighted_mean(
+    @earlier.place.depth,
+    @later.place.depth,
+    time - @earlier.time,
+    @later.time - time,
+    so_far,
+  )
+  Place { depth: @earlier.place.depth + so_far, is_stuck: false }
 }
 
 // The claims are written in terms of these definitions, which share nothing with the code.
+
+// A Place whose depth has no limits.
+pub spec data Spot { depth: Int, is_stuck: Bool }
+
+pub spec fn as_spot(place: Place?) -> Spot? {
+  Place { depth, is_stuck } = try place
+  Spot { depth, is_stuck }
+}
+
+// The whole rule for where a reading was taken, if it was on this leg.
+pub spec fn Leg.spot_at(self, time: Int) -> Spot? {
+  (since, until) = (time - @earlier.time, @later.time - time)
+  if since < 0 or until < 0 { return none }
+  if since == 0 { return as_spot(@earlier.place) }
+  if until == 0 { return as_spot(@later.place) }
+  if since + until > @max_gap or @later.follows_doubt { return none }
+  if @earlier.place.is_stuck { return Spot { depth: @earlier.place.depth, is_stuck: true } }
+
+  weighted = @earlier.place.depth * until + @later.place.depth * since
+  Spot { depth: weighted.floor_div(since + until), is_stuck: false }
+}
+
+pub spec fn Trail.spot_at(self, time: Int) -> Spot? {
+  @leg_to(try @fixes.items().find_where(fix => fix.time >= time)).spot_at(time)
+}
+
+// The leg to the oldest fix is just that moment.
+spec fn Trail.leg_to(self, index: Int) -> Leg {
+  require 0 <= index < @fixes.size
+
+  Leg { earlier: @fixes[max(index - 1, 0)], later: @fixes[index], max_gap: @max_gap }
+}
 
 // Whether this has the latest fixes, as many as are kept, after one more was added.
 pub spec fn Trail.follows_from(self, before: Trail, fix: Fix) -> Bool {
@@ -100,4 +151,20 @@ pub spec fn Trail.follows_from(self, before: Trail, fix: Fix) -> Bool {
 
 pub spec fn Trail.stays_below(self, depth: Int) -> Bool {
   every index in 0..@fixes.size { depth <= @fixes[index].place.depth }
+}
+
+proof fn spot_is_on_leg(path: Trail, index: Size, time: Int) {
+  require index < path.fixes.size
+  require path.leg_to(index).earlier.time <= time <= path.fixes[index].time
+  claim path.spot_at(time) == path.leg_to(index).spot_at(time)
+}
+
+proof fn line_is_weighted_mean(first: Int, last: Int, since: Int, until: Int, so_far: Int) {
+  require since + until > 0
+  require so_far * (since + until) <= (last - first) * since < (so_far + 1) * (since + until)
+  claim first + so_far == (first * until + last * since).floor_div(since + until)
+
+  prove (first + so_far) * (since + until)
+    <= first * until + last * since
+    < (first + so_far + 1) * (since + until)
 }

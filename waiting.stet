@@ -24,15 +24,7 @@ pub fn Queue.size(self) -> Size { @heap.size }
 // Returns false if there's no room.
 pub fn Queue.add(edit self, time: Time, sensor: Size, value: F32) -> Bool {
   claim result == ((old self).size() < @room) and @room == old @room
-  claim if result {
-    @arrivals == old @arrivals + 1
-      and is_permutation(
-        @readings(),
-        (old self).readings() + [Reading { time, arrival: old @arrivals, sensor, value }],
-      )
-  } else {
-    identical(self, old self)
-  }
+  claim if result { @has_added(old self, time, sensor, value) } else { identical(self, old self) }
 
   if @heap.size == @room { return false }
   @heap.push(Reading { time, arrival: @arrivals, sensor, value }, is_before)
@@ -59,4 +51,9 @@ pub fn Queue.clear(edit self) { @heap.clear() }
 // be lost could change the order of the others, and so leave a trace in their mean.
 fn is_before(one: Reading, other: Reading) -> Bool {
   one.time < other.time or (one.time == other.time and one.arrival < other.arrival)
+}
+
+pub spec fn Queue.has_added(self, before: Queue, time: Time, sensor: Size, value: F32) -> Bool {
+  added = Reading { time, arrival: before.arrivals, sensor, value }
+  @arrivals == before.arrivals + 1 and is_permutation(@readings(), before.readings() + [added])
 }
