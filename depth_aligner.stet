@@ -15,7 +15,7 @@ import ./motion { Tracker, Winch }
 import ./ring { Cell, Ring }
 import ./trail { Fix, Leg, Place, Spot, Trail, as_spot }
 import ./units { Depth, Tension }
-import ./waiting { Queue }
+import ./waiting { Queue, Reading }
 
 pub const millimetre = units.millimetre
 pub const metre = units.metre
@@ -241,6 +241,16 @@ pub fn Aligner.new(settings: Settings, length: Int, tension: Int) -> Aligner fai
     }
   }
 
+  claim if succeeds { result.waiting_count() == 0 and result.lost_count() == 0 }
+  claim if succeeds and settings.timing is none { result.trail is none }
+  claim if succeeds and settings.timing is some(timing) {
+    result.trail is some(kept)
+      and kept.fixes.items() == [result.fix_after(result, timing.start_time)]
+      and kept.capacity == timing.kept_samples
+      and kept.max_gap == timing.max_gap
+      and result.queue.room == timing.max_waiting
+  }
+
   lowest_offset = settings.offsets.min() else fail :no_sensors
   highest_offset = settings.offsets.max() else fail :no_sensors
   start = checked_winch(length, tension)
@@ -304,6 +314,7 @@ pub fn Aligner.move_to(edit self, length: Int, tension: Int) fails Problem {
   claim succeeds == (not old @is_finished and is_in_range(length, tension) and @trail is none)
   claim if fails { identical(self, old self) }
   claim identical(@sensors, old @sensors) and @is_finished == old @is_finished
+  claim identical(@overflow, old @overflow) and @lost == old @lost
   claim @highest == min(old @highest, @depth())
   claim if @is_stuck() { @depth() == (old self).depth() }
   claim if @is_doubted() { identical(self, Aligner { ..old self, screen: @screen }) }
@@ -321,6 +332,30 @@ pub fn Aligner.move_to(edit self, length: Int, tension: Int) fails Problem {
 // In a log with timing, this takes the place of move_to. A sample that's believed also settles the
 // waiting readings up to its time, each of which is filed or else counted as lost.
 pub fn Aligner.move_at(edit self, time: Int, length: Int, tension: Int) fails Problem {
+  claim succeeds
+    == (not old @is_finished
+      and is_in_range(length, tension)
+      and is_time(time)
+      and old @trail is some(kept)
+      and time > kept.latest().time)
+  claim if fails { identical(self, old self) }
+  claim @is_finished == old @is_finished and @highest == min(old @highest, @depth())
+  claim if @is_stuck() { @depth() == (old self).depth() }
+  claim if @is_doubted() { identical(self, Aligner { ..old self, screen: @screen }) }
+  claim if succeeds and not @is_doubted() {
+    old @trail is some(before)
+      and @trail is some(kept)
+      and kept.follows_from(before, @fix_after(old self, time))
+  }
+
+  claim if succeeds and not @is_doubted() and old @trail is some(before) {
+    @has_settled(old self, Leg {
+      earlier: before.latest(),
+      later: @fix_after(old self, time),
+      max_gap: before.max_gap,
+    })
+  }
+
   if @is_finished { fail :finished }
   now = checked_winch(length, tension)
   before = @trail else fail :no_timing
@@ -334,15 +369,28 @@ pub fn Aligner.move_at(edit self, time: Int, length: Int, tension: Int) fails Pr
 
   place = Place { depth: @tracker.depth, is_stuck: @is_stuck() }
   later = Fix { time: moment, place, follows_doubt }
-  while @queue.pop_until(moment) is some(reading) {
-    invariant every other in @queue.readings() { other.time > earlier.time }
+  @settle(Leg { earlier, later, max_gap })
+  if edit @trail is some(kept) { kept.add(later) }
+}
 
-    found = Leg { earlier, later, max_gap }.place_at(reading.time)
-    if @file(reading.sensor, reading.value, found) is not :filed { @lost += 1 }
+// Files or loses each waiting reading that was taken on this leg.
+fn Aligner.settle(edit self, leg: Leg) {
+  proved require @trail?.latest() == leg.earlier and @highest <= leg.later.place.depth
+  claim @differs_by_readings_from(old self) and @has_settled(old self, leg)
+
+  spec var done = List<Reading>()
+  loop {
+    invariant @differs_by_readings_from(old self)
+    invariant is_permutation(@queue.readings() + done, (old @queue).readings())
+    invariant every reading in done { reading.time <= leg.later.time }
+    invariant @has_counted(old self, leg, done)
+
+    reading = @queue.pop_until(leg.later.time) else break
+    if @file(reading.sensor, reading.value, leg.place_at(reading.time)) is not :filed { @lost += 1 }
+    spec done = done + [reading]
   }
 
-  prove every reading in @queue.readings() { reading.time > moment }
-  if edit @trail is some(kept) { kept.add(later) }
+  proof later_readings_add_nothing(self, old self, leg, done)
 }
 
 // Judges a sample, and moves the probe if it's believed.
@@ -557,6 +605,8 @@ pub fn Aligner.finish(edit self) {
     lost: @lost,
   })
 
+  claim @waiting_count() == 0 and @lost_count() == old @lost + (old @queue).readings().size
+
   @lost += @queue.size()
   @queue.clear()
   @is_finished = true
@@ -638,6 +688,89 @@ spec fn Aligner.has_filed(self, before: Aligner, sensor: Int, reading: F32, spot
   }
 }
 
+// What a sample at this time has left, if it was believed.
+spec fn Aligner.fix_after(self, before: Aligner, time: Time) -> Fix {
+  place = Place { depth: @tracker.depth, is_stuck: @tracker.grip is not :free }
+  Fix { time, place, follows_doubt: before.screen.verdict is not :believed }
+}
+
+// Whether the readings up to the end of this leg have been counted, and just the rest still wait.
+spec fn Aligner.has_settled(self, before: Aligner, leg: Leg) -> Bool {
+  waited = before.queue.readings()
+  @has_counted(before, leg, waited)
+    and is_permutation(@queue.readings(), waited.filter(reading => reading.time > leg.later.time))
+}
+
+// Whether each of these readings up to the end of the leg has counted once, in its row or as lost.
+spec fn Aligner.has_counted(self, before: Aligner, leg: Leg, readings: [Reading]) -> Bool {
+  @lost == before.lost + readings.count(reading => before.loses(leg, reading))
+    and @sensors.size == before.sensors.size
+    and every sensor in 0..@sensors.size {
+      every row: Int {
+        has_gained(
+          @cell(sensor, row),
+          before.cell(sensor, row),
+          before.gain(leg, readings, sensor, row, false),
+          before.gain(leg, readings, sensor, row, true),
+        )
+      }
+    }
+}
+
+spec fn Aligner.loses(self, leg: Leg, reading: Reading) -> Bool {
+  reading.time <= leg.later.time
+    and reading.sensor < @sensors.size
+    and @filing_of(reading.sensor, leg.spot_at(reading.time)) is not :filed
+}
+
+// How many of these readings belong in this cell, with this judgement of sticking.
+spec fn Aligner.gain(
+  self,
+  leg: Leg,
+  readings: [Reading],
+  sensor: Int,
+  row: Int,
+  is_stuck: Bool,
+) -> Int {
+  claim result >= 0
+
+  readings.count(reading => @files(leg, reading, sensor, row, is_stuck))
+}
+
+spec fn Aligner.files(
+  self,
+  leg: Leg,
+  reading: Reading,
+  sensor: Int,
+  row: Int,
+  is_stuck: Bool,
+) -> Bool {
+  reading.sensor == sensor
+    and sensor < @sensors.size
+    and leg.spot_at(reading.time) is some(spot)
+    and spot.is_stuck == is_stuck
+    and row == @row_for(sensor, spot)
+    and row <= @next
+}
+
+spec fn has_gained(cell: Cell, before: Cell, free: Int, stuck: Int) -> Bool {
+  cell.count == before.count + free + stuck
+    and cell.was_stuck == (before.was_stuck or stuck > 0)
+    and (free + stuck > 0 or identical(cell, before))
+}
+
+spec fn Aligner.differs_by_readings_from(self, other: Aligner) -> Bool {
+  @has_setup_of(other)
+    and @lowest_offset == other.lowest_offset
+    and @highest_offset == other.highest_offset
+    and identical(@screen, other.screen)
+    and identical(@tracker, other.tracker)
+    and identical(@trail, other.trail)
+    and @highest == other.highest
+    and @next == other.next
+    and @is_finished == other.is_finished
+}
+
 // The row that a sensor is at when the probe is here.
 internal spec fn Aligner.row_for(self, sensor: Int, spot: Spot) -> Int {
   require 0 <= sensor < @sensors.size
@@ -716,7 +849,7 @@ spec fn Aligner.has_setup_of(self, other: Aligner) -> Bool {
     and @tracker.cable == other.tracker.cable
     and @tracker.sticking_rise == other.tracker.sticking_rise
     and @tracker.start == other.tracker.start
-    and @trail?.kept == other.trail?.kept
+    and @trail?.capacity == other.trail?.capacity
     and @trail?.max_gap == other.trail?.max_gap
     and @queue.room == other.queue.room
     and @sensors.size == other.sensors.size
@@ -746,4 +879,43 @@ proof fn overflow_needs_due_rows(aligner: Aligner) {
   claim aligner.has_row() or aligner.overflow.is_empty()
 
   prove aligner.overflow.is_empty() or aligner.overflow.has(aligner.overflow.key_at(0))
+}
+
+proof fn later_readings_add_nothing(after: Aligner, before: Aligner, leg: Leg, done: [Reading]) {
+  spec left = after.queue.readings()
+  spec waited = before.queue.readings()
+
+  require is_permutation(left + done, waited), after.has_counted(before, leg, done)
+  require every reading in done { reading.time <= leg.later.time }
+  require every reading in left { reading.time > leg.later.time }
+
+  claim after.has_settled(before, leg)
+
+  permutation_filter(left + done, waited, reading => reading.time > leg.later.time)
+  prove waited.count(reading => before.loses(leg, reading))
+    == done.count(reading => before.loses(leg, reading))
+  prove every sensor: Int {
+    every row: Int {
+      before.gain(leg, waited, sensor, row, false) == before.gain(leg, done, sensor, row, false)
+        and before.gain(leg, waited, sensor, row, true) == before.gain(leg, done, sensor, row, true)
+    }
+  } by {
+    count_is_of_part(left, done, waited, reading => before.files(leg, reading, sensor, row, false))
+    count_is_of_part(left, done, waited, reading => before.files(leg, reading, sensor, row, true))
+  }
+}
+
+proof fn count_is_of_part(
+  rest: [Reading],
+  part: [Reading],
+  all: [Reading],
+  counts: fn(Reading) -> Bool,
+) {
+  require is_permutation(rest + part, all), every reading in rest { not counts(reading) }
+  claim all.count(counts) == part.count(counts)
+
+  permutation_filter(rest + part, all, counts)
+  prove (rest + part).filter(counts).size == all.filter(counts).size
+  count_join(rest, part, counts)
+  count_range(rest, counts)
 }

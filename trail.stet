@@ -17,20 +17,20 @@ pub data Leg { earlier: Fix, later: Fix, max_gap: Gap }
 
 // The fixes are oldest first.
 pub type Trail {
-  pub readonly kept: KeptSamples,
+  pub readonly capacity: KeptSamples,
   pub readonly max_gap: Gap,
   pub readonly fixes: Deque<Fix>,
 }
-  claim 1 <= @fixes.size <= @kept
+  claim 1 <= @fixes.size <= @capacity
   claim every later in 0..@fixes.size {
     every earlier in 0..later { @fixes[earlier].time < @fixes[later].time }
   }
 
-pub fn Trail.new(kept: KeptSamples, max_gap: Gap, start: Fix) -> Trail {
+pub fn Trail.new(capacity: KeptSamples, max_gap: Gap, start: Fix) -> Trail {
   var fixes = Deque<Fix>()
-  fixes.reserve(kept)
+  fixes.reserve(capacity)
   fixes.push_back(start)
-  Trail { kept, max_gap, fixes }
+  Trail { capacity, max_gap, fixes }
 }
 
 pub fn Trail.oldest(self) -> Fix { @fixes[0] }
@@ -44,7 +44,7 @@ pub fn Trail.add(edit self, fix: Fix) {
     if (old self).stays_below(depth) and depth <= fix.place.depth { @stays_below(depth) }
   }
 
-  if @fixes.size == @kept { @fixes.pop_front() }
+  if @fixes.size == @capacity { @fixes.pop_front() }
   spec dropped = old @fixes.size - @fixes.size
   prove every index in 0..@fixes.size { @fixes[index] == (old @fixes)[index + dropped] }
   @fixes.push_back(fix)
@@ -144,9 +144,9 @@ spec fn Trail.leg_to(self, index: Int) -> Leg {
 // Whether this has the latest fixes, as many as are kept, after one more was added.
 pub spec fn Trail.follows_from(self, before: Trail, fix: Fix) -> Bool {
   all = before.fixes.items() + [fix]
-  @kept == before.kept
+  @capacity == before.capacity
     and @max_gap == before.max_gap
-    and @fixes.items() == all[max(0, all.size - @kept)..]
+    and @fixes.items() == all[max(0, all.size - @capacity)..]
 }
 
 pub spec fn Trail.stays_below(self, depth: Int) -> Bool {
