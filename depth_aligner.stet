@@ -147,8 +147,8 @@ pub unique type Aligner {
   internal readonly trail: Trail?,
   internal readonly queue: Queue,
   // A sample can settle readings at rows that their rings won't reach until the rows that are due
-  // have been taken. Those cells are kept here. No reading can begin to wait
-  // while rows are due, so this needs no more room than the queue has.
+  // have been taken. Those cells are kept here. No reading can begin to wait while rows are due, so
+  // this needs no more room than the queue has.
   overflow: Overflow,
   lost: Int = 0,
 }
@@ -196,6 +196,8 @@ pub unique type Aligner {
   }
 
   claim every pub method except [next_row] { @next == old @next }
+  claim every pub method except [move_at] { identical(@trail, old @trail) }
+  claim every pub method except [move_at, record_at, finish] { identical(@queue, old @queue) }
 
 // Starts a log with this length of cable in the well, which is taken as the probe's true depth. The
 // tension should be that of a probe that's moving freely. All of the memory is allocated here.

@@ -44,6 +44,18 @@ pub fn Trail.add(edit self, fix: Fix) {
     if (old self).stays_below(depth) and depth <= fix.place.depth { @stays_below(depth) }
   }
 
+  // A reading that comes later is put where it would have been if it had come sooner.
+  claim every time in @oldest().time..=fix.time {
+    @spot_at(time)
+      == if time <= (old self).latest().time {
+        (old self).spot_at(time)
+      } else {
+        Leg { earlier: (old self).latest(), later: fix, max_gap: @max_gap }.spot_at(time)
+      }
+  } by {
+    adding_moves_no_spot(self, old self, fix, time)
+  }
+
   if @fixes.size == @capacity { @fixes.pop_front() }
   spec dropped = old @fixes.size - @fixes.size
   prove every index in 0..@fixes.size { @fixes[index] == (old @fixes)[index + dropped] }
@@ -157,6 +169,25 @@ proof fn spot_is_on_leg(path: Trail, index: Size, time: Int) {
   require index < path.fixes.size
   require path.leg_to(index).earlier.time <= time <= path.fixes[index].time
   claim path.spot_at(time) == path.leg_to(index).spot_at(time)
+}
+
+proof fn adding_moves_no_spot(after: Trail, before: Trail, fix: Fix, time: Int) {
+  require after.follows_from(before, fix), after.oldest().time <= time <= fix.time
+
+  spec leg = Leg { earlier: before.latest(), later: fix, max_gap: before.max_gap }
+  claim after.spot_at(time)
+    == if time <= leg.earlier.time { before.spot_at(time) } else { leg.spot_at(time) }
+
+  spec last = after.fixes.size - 1
+  spec dropped = before.fixes.size - last
+  prove every index in 0..last { after.fixes[index] == before.fixes[index + dropped] }
+  prove after.leg_to(last) == leg
+  if time > leg.earlier.time {
+    spot_is_on_leg(after, last, time)
+  } else if after.fixes.items().find_where(other => other.time >= time) is some(index) {
+    prove index < last
+    spot_is_on_leg(before, index + dropped, time)
+  }
 }
 
 proof fn line_is_weighted_mean(first: Int, last: Int, since: Int, until: Int, so_far: Int) {
