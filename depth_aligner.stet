@@ -186,11 +186,19 @@ pub unique type Aligner {
         <= @next - @sensors[key.0].ring.size()
   }
 
+  // No reading is beyond the rows that finish makes due.
+  claim every sensor in @sensors {
+    every ahead: Int {
+      sensor.ring.at(ahead).count == 0
+        or nearest_row(@highest - sensor.offset, @step) <= @next - ahead
+    }
+  }
+
   claim @queue.size() + @overflow.size <= @queue.room
   claim 0 <= @lost <= @queue.arrivals - @queue.size()
 
   // The settings and the start never change, and only next_row moves on to another row.
-  claim every pub method { @has_setup_of(old self) }
+  claim every pub method { @has_setup_of(old self) and @has_timing_of(old self) }
   claim every pub method {
     @screen.slack_drop == old @screen.slack_drop and @screen.max_jump == old @screen.max_jump
   }
@@ -198,6 +206,15 @@ pub unique type Aligner {
   claim every pub method except [next_row] { @next == old @next }
   claim every pub method except [move_at] { identical(@trail, old @trail) }
   claim every pub method except [move_at, record_at, finish] { identical(@queue, old @queue) }
+
+  // A row keeps its readings until it's released.
+  claim every pub method {
+    every sensor in 0..min(@sensors.size, old @sensors.size) {
+      every row: Int {
+        row > @next or @cell(sensor, row).count >= (old self).cell(sensor, row).count
+      }
+    }
+  }
 
 // Starts a log with this length of cable in the well, which is taken as the probe's true depth. The
 // tension should be that of a probe that's moving freely. All of the memory is allocated here.
@@ -534,14 +551,11 @@ spec fn Aligner.has_setup_of(self, other: Aligner) -> Bool {
     and @tracker.cable == other.tracker.cable
     and @tracker.sticking_rise == other.tracker.sticking_rise
     and @tracker.start == other.tracker.start
-    and @trail?.capacity == other.trail?.capacity
-    and @trail?.max_gap == other.trail?.max_gap
-    and @queue.room == other.queue.room
     and @sensors.size == other.sensors.size
     and every index, sensor in @sensors { sensor.offset == other.sensors[index].offset }
 }
 
-// Whether the two differ in nothing but their screens.
+// Whether the two would go on to give the same rows, but for their screens and any timed readings.
 internal spec fn Aligner.has_log_of(self, other: Aligner) -> Bool {
   @has_setup_of(other)
     and @lowest_offset == other.lowest_offset
@@ -550,6 +564,8 @@ internal spec fn Aligner.has_log_of(self, other: Aligner) -> Bool {
     and @highest == other.highest
     and @next == other.next
     and @is_finished == other.is_finished
+    and @trail?.latest().time == other.trail?.latest().time
+    and @waiting_count() + other.waiting_count() == 0
     and every sensor in 0..@sensors.size {
       every row: Int { identical(@cell(sensor, row), other.cell(sensor, row)) }
     }

@@ -4,7 +4,13 @@ import ./depth_aligner { Aligner, Settings, Value }
 import ./motion { Cable, Rise, Spell, Tracker, Winch }
 import ./units { Depth }
 
-pub type Call = move_to(Int, Int) | record(Int, F32) | next_row | finish
+pub type Call =
+  | move_to(Int, Int)
+  | record(Int, F32)
+  | move_at(Int, Int, Int)
+  | record_at(Int, Int, F32)
+  | next_row
+  | finish
 
 // Returns the depth of the row that the call released, if it did. A failure is passed over, as a
 // careless caller might.
@@ -14,6 +20,10 @@ fn make_call(edit aligner: Aligner, call: Call, edit values: [Value]) -> Int? {
   match call {
     :move_to(length, tension) => aligner.move_to(length, tension) catch _ {}
     :record(sensor, reading) => _ = aligner.record(sensor, reading) catch _ { return none }
+    :move_at(time, length, tension) => aligner.move_at(time, length, tension) catch _ {}
+    :record_at(time, sensor, reading) => _ = aligner.record_at(time, sensor, reading) catch _ {
+      return none
+    }
     :next_row => return aligner.next_row(edit values)
     :finish => aligner.finish()
   }
@@ -51,11 +61,19 @@ pub fn after_filing(
   }
 
   if aligner.record(sensor, reading) is not :filed { return none }
+  depths_with_values(edit aligner, sensor, calls)
+}
+
+// The same holds for every reading that a row has counted, whether it was timed or not.
+pub fn depths_with_values(edit aligner: Aligner, sensor: Size, calls: [Call]) -> List<Int> {
+  require sensor < aligner.sensor_count()
+  claim every row: Int {
+    if (old aligner).cell(sensor, row).count > 0 { result.has(row * old aligner.step) }
+  }
 
   var depths = List<Int>(), values = aligner.blank_row()
   for call in calls {
-    // The row has either come out with its value, or still holds the reading.
-    invariant depths.has(wanted) or is_waiting(aligner, sensor, row)
+    invariant keeps_readings(aligner, old aligner, sensor, depths)
 
     if make_call(edit aligner, call, edit values) is some(depth)
         and values[sensor] is not :missing {
@@ -65,29 +83,41 @@ pub fn after_filing(
 
   aligner.finish()
   loop {
-    invariant depths.has(wanted) or is_waiting(aligner, sensor, row)
+    invariant keeps_readings(aligner, old aligner, sensor, depths)
+
+    prove every row: Int {
+      aligner.cell(sensor, row).count == 0 or (row <= aligner.next and aligner.is_reached(row))
+    }
 
     depth = aligner.next_row(edit values) else return depths
     if values[sensor] is not :missing { depths.push(depth) }
   }
 }
 
-spec fn is_waiting(aligner: Aligner, sensor: Size, row: Int) -> Bool {
-  sensor < aligner.sensor_count()
-    and row <= aligner.next
-    and aligner.is_reached(row)
-    and aligner.cell(sensor, row).count > 0
+// Whether each row that had a reading has either come out with its value, or still holds one.
+spec fn keeps_readings(aligner: Aligner, before: Aligner, sensor: Size, depths: [Int]) -> Bool {
+  sensor < min(aligner.sensor_count(), before.sensor_count())
+    and aligner.step == before.step
+    and every row: Int {
+      if before.cell(sensor, row).count > 0 {
+        depths.has(row * before.step) or aligner.cell(sensor, row).count > 0
+      }
+    }
 }
 
-// For as long as the probe is judged stuck, all of a sensor's readings go to the row where it was.
+// For as long as the probe is judged stuck, all of a sensor's untimed readings go to the row where
+// it was. A timed one goes by whether the probe was stuck when it was taken, as Leg.place_at
+// claims.
 pub fn while_stuck(edit aligner: Aligner, calls: [Call], sensor: Size, row: Int) {
   require sensor < aligner.sensor_count()
+  proved require aligner.waiting_count() == 0 and has_no_timed_readings(calls)
   claim if row <= aligner.next and row != (old aligner).row_of(sensor) {
     identical(aligner.cell(sensor, row), (old aligner).cell(sensor, row))
   }
 
   var values = aligner.blank_row()
   for call in calls {
+    invariant aligner.waiting_count() == 0
     invariant aligner.row_of(sensor) == (old aligner).row_of(sensor)
     invariant if row <= aligner.next and row != aligner.row_of(sensor) {
       identical(aligner.cell(sensor, row), (old aligner).cell(sensor, row))
@@ -96,6 +126,10 @@ pub fn while_stuck(edit aligner: Aligner, calls: [Call], sensor: Size, row: Int)
     _ = make_call(edit aligner, call, edit values)
     if not aligner.is_stuck() { return }
   }
+}
+
+spec fn has_no_timed_readings(calls: [Call]) -> Bool {
+  every call in calls { call is not :record_at(_, _, _) }
 }
 
 pub data Row { depth: Int, values: List<Value> }
@@ -110,6 +144,7 @@ pub fn with_and_without_doubt(
   start: Winch,
   calls: [Call],
 ) -> (Outcome, Outcome) {
+  proved require has_no_timed_readings(calls)
   claim if succeeds { identical(result.0, result.1) }
 
   trusting = Settings { ..settings, slack_drop: none, max_jump: none }
@@ -128,11 +163,12 @@ pub fn with_and_without_doubt(
 
 fn call_both(edit aligner: Aligner, edit plain: Aligner, call: Call) -> (Row?, Row?) {
   proved require aligner.has_log_of(plain) and believes_all(plain)
+  proved require call is not :record_at(_, _, _)
   claim aligner.has_log_of(plain) by { cases call }
   claim believes_all(plain) and identical(result.0, result.1)
 
   row = row_from(edit aligner, call)
-  is_left_out = aligner.is_doubted() and call is :move_to(_, _) | :record(_, _)
+  is_left_out = aligner.is_doubted() and call is :move_to(_, _) | :move_at(_, _, _) | :record(_, _)
   (row, if is_left_out { none } else { row_from(edit plain, call) })
 }
 
@@ -144,6 +180,16 @@ fn row_from(edit aligner: Aligner, call: Call) -> Row? {
 
 spec fn believes_all(aligner: Aligner) -> Bool {
   aligner.screen.slack_drop is none and aligner.screen.max_jump is none
+}
+
+// A timed sample is judged as an untimed one is, and makes the same rows due. So the laws below,
+// which call move_to, hold for a log with timing too.
+pub fn with_and_without_time(edit timed: Aligner, edit plain: Aligner, time: Int, sample: Winch) {
+  proved require timed.has_course_of(plain)
+  claim if succeeds { timed.has_course_of(plain) }
+
+  timed.move_at(time, sample.length, sample.tension)
+  plain.move_to(sample.length, sample.tension)
 }
 
 // Exactly which samples are doubted. These come after the start or a believed sample, and it

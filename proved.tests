@@ -1,5 +1,5 @@
 // A law says nothing if no samples can meet its conditions, so each is run on some that do.
-import ./depth_aligner { metre, millimetre }
+import ./depth_aligner { Timing, metre, millimetre }
 
 // At this depth, the cable stretches by about a millimetre for each newton.
 fn sample(millimetres: Int, newtons: Int) -> Winch {
@@ -81,4 +81,19 @@ test "a doubted sample and its reading are left out of the other log" {
   (doubting, plain) = with_and_without_doubt(Settings { ..usual, max_jump: metre }, start, calls)
   expect doubting.rows == [Row { depth: start.length, values: [:measured(1.0), :missing] }]
   expect plain.rows == doubting.rows
+}
+
+const timing = Timing { start_time: 0, kept_samples: 2, max_waiting: 1, max_gap: 10 }
+
+test "a timed sample and an untimed one are judged alike" {
+  var timed = started(Settings { ..usual, timing }), plain = started()
+  with_and_without_time(edit timed, edit plain, 10, sample(300, 300))
+  expect timed.is_stuck() and plain.is_stuck()
+}
+
+test "a reading that waited comes out when the log is finished" {
+  var aligner = started(Settings { ..usual, timing })
+  moved = sample(1_000, 0)
+  calls: List<Call> = [:record_at(5, 0, 7.0), :move_at(10, moved.length, moved.tension)]
+  expect depths_with_values(edit aligner, 0, calls) == [5_000 * metre - 500 * millimetre]
 }

@@ -21,6 +21,11 @@ pub fn Aligner.move_at(edit self, time: Int, length: Int, tension: Int) fails Pr
   claim @is_finished == old @is_finished and @highest == min(old @highest, @depth())
   claim if @is_stuck() { @depth() == (old self).depth() }
   claim if @is_doubted() { identical(self, Aligner { ..old self, screen: @screen }) }
+  claim if succeeds and not @is_doubted() and not @is_stuck() { @has_depth_of(length, tension) }
+  claim if succeeds and not @is_doubted() {
+    @has_grip_after(old self, length, tension) and @measures_jumps_from(length, tension)
+  }
+
   claim if succeeds and not @is_doubted() {
     old @trail is some(before)
       and @trail is some(kept)
@@ -80,6 +85,14 @@ pub fn Aligner.record_at(edit self, time: Int, sensor: Int, reading: F32) -> Tim
         and @has_filed(old self, sensor, reading, kept.spot_at(time))
         and identical(@queue, old @queue)
     }
+  }
+
+  // Nothing is lost to a delay that the margin and the kept samples cover.
+  claim if succeeds
+      and @trail is some(kept)
+      and kept.spot_at(time) is some(spot)
+      and spot.depth <= @highest + @reversal_margin {
+    result is :filed
   }
 
   claim if succeeds and result is :waiting {
@@ -273,14 +286,25 @@ spec fn has_gained(cell: Cell, before: Cell, free: Int, stuck: Int) -> Bool {
     and (free + stuck > 0 or identical(cell, before))
 }
 
+spec fn Aligner.has_timing_of(self, other: Aligner) -> Bool {
+  @trail?.capacity == other.trail?.capacity
+    and @trail?.max_gap == other.trail?.max_gap
+    and @queue.room == other.queue.room
+}
+
 spec fn Aligner.differs_by_readings_from(self, other: Aligner) -> Bool {
+  @has_course_of(other) and identical(@trail, other.trail) and @queue.room == other.queue.room
+}
+
+// Whether the two judge the probe alike and have the same rows due, with timing or without.
+internal spec fn Aligner.has_course_of(self, other: Aligner) -> Bool {
   @has_setup_of(other)
     and @lowest_offset == other.lowest_offset
     and @highest_offset == other.highest_offset
     and identical(@screen, other.screen)
     and identical(@tracker, other.tracker)
-    and identical(@trail, other.trail)
     and @highest == other.highest
+    and @held == other.held
     and @next == other.next
     and @is_finished == other.is_finished
 }
