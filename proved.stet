@@ -73,6 +73,7 @@ pub fn depths_with_values(edit aligner: Aligner, sensor: Size, calls: [Call]) ->
 
   var depths = List<Int>(), values = aligner.blank_row()
   for call in calls {
+    // A call can add readings to a row, but only takes them away by releasing it.
     invariant keeps_readings(aligner, old aligner, sensor, depths)
 
     if make_call(edit aligner, call, edit values) is some(depth)

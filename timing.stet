@@ -120,9 +120,11 @@ fn Aligner.settle(edit self, leg: Leg) {
 
   spec var done = List<Reading>()
   loop {
+    // The readings that have left the queue were all due, and each has counted once. Nothing
+    // else changes, and the proof is unsteady if that's left for the prover to find.
     invariant @differs_by_readings_from(old self)
-    invariant is_permutation(@queue.readings() + done, (old @queue).readings())
     invariant every reading in done { reading.time <= leg.later.time }
+    invariant is_permutation(@queue.readings() + done, (old @queue).readings())
     invariant @has_counted(old self, leg, done)
 
     reading = @queue.pop_until(leg.later.time) else break
@@ -354,8 +356,6 @@ proof fn overflow_needs_due_rows(aligner: Aligner) {
   }
 
   claim aligner.has_row() or aligner.overflow.is_empty()
-
-  prove aligner.overflow.is_empty() or aligner.overflow.has(aligner.overflow.key_at(0))
 }
 
 proof fn later_readings_add_nothing(after: Aligner, before: Aligner, leg: Leg, done: [Reading]) {
@@ -392,7 +392,4 @@ proof fn count_is_of_part(
   claim all.count(counts) == part.count(counts)
 
   permutation_filter(rest + part, all, counts)
-  prove (rest + part).filter(counts).size == all.filter(counts).size
-  count_join(rest, part, counts)
-  count_range(rest, counts)
 }

@@ -60,7 +60,6 @@ pub fn Trail.add(edit self, fix: Fix) {
   spec dropped = old @fixes.size - @fixes.size
   prove every index in 0..@fixes.size { @fixes[index] == (old @fixes)[index + dropped] }
   @fixes.push_back(fix)
-  prove every index in 0..@fixes.size - 1 { @fixes[index] == (old @fixes)[index + dropped] }
 }
 
 // Where the probe was at this time, or none if that can't be known.
@@ -80,7 +79,6 @@ pub fn Trail.place_at(self, time: Time) -> Place? {
     if @fixes[middle].time <= time { low = middle } else { high = middle }
   }
 
-  proof spot_is_on_leg(self, high, time)
   Leg { earlier: @fixes[low], later: @fixes[high], max_gap: @max_gap }.place_at(time)
 }
 
@@ -182,10 +180,8 @@ proof fn adding_moves_no_spot(after: Trail, before: Trail, fix: Fix, time: Int) 
   spec dropped = before.fixes.size - last
   prove every index in 0..last { after.fixes[index] == before.fixes[index + dropped] }
   prove after.leg_to(last) == leg
-  if time > leg.earlier.time {
-    spot_is_on_leg(after, last, time)
-  } else if after.fixes.items().find_where(other => other.time >= time) is some(index) {
-    prove index < last
+  if time <= leg.earlier.time
+      and after.fixes.items().find_where(other => other.time >= time) is some(index) {
     spot_is_on_leg(before, index + dropped, time)
   }
 }
@@ -194,8 +190,4 @@ proof fn line_is_weighted_mean(first: Int, last: Int, since: Int, until: Int, so
   require since + until > 0
   require so_far * (since + until) <= (last - first) * since < (so_far + 1) * (since + until)
   claim first + so_far == (first * until + last * since).floor_div(since + until)
-
-  prove (first + so_far) * (since + until)
-    <= first * until + last * since
-    < (first + so_far + 1) * (since + until)
 }
