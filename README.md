@@ -1,6 +1,6 @@
 # depth_aligner
 
-A Stet package that lines up the readings of a well probe's sensors by true depth. The sensors pass each layer of rock at different times as the probe is pulled up. You give it their readings and the cable's length and tension, and it gives you one row for each step of depth, deepest first. It allows for changes of speed, short reversals, cable stretch and sticking, and can set aside false samples and a slack cable.
+A Stet package that lines up the readings of a well probe's sensors by true depth. The sensors pass each layer of rock at different times as the probe is pulled up. You give it their readings and the cable's length and tension, and it gives you one row for each step of depth, deepest first. It allows for changes of speed, short reversals, cable stretch and sticking, and can set aside false samples and a slack cable. Given times, it places each reading by when it was taken.
 
 ## Using it
 Add it with `stet add PATH/TO/THIS/FOLDER wells/depth_aligner`. Lengths are in micrometres, and tension is in newtons.
@@ -44,7 +44,7 @@ fn main() {
 | `depth()`, `is_stuck()` | Say where the probe is judged to be, and whether it's judged stuck. |
 | `is_doubted()` | Says whether the latest sample was doubted. |
 
-Each value in a row is the mean of one sensor's readings within half a step of that depth. It's `:measured(mean)`, or `:stuck(mean)` if any of them was taken while the probe was judged stuck, or `:missing` if there were none. Nothing is interpolated.
+Each value in a row is the mean of one sensor's readings within half a step of that depth. It's `:measured(mean)`, or `:stuck(mean)` if any of them was taken while the probe was judged stuck, or `:missing` if there were none. No value is interpolated.
 
 demo/main.stet is a fuller program, which logs a simulated well with a reversal and a snag. Build it with `stet build demo/main.stet -o tmp/demo`, and run `tmp/demo`.
 
@@ -81,6 +81,77 @@ The settings have limits.
 - The start is always believed, and slack is measured from it, so start on a good sample.
 - Picking a probe up from a ledge raises the tension while it stands still, so it can be judged stuck there, like a pick-up against drag.
 
+## Timed logs
+`record` puts a reading where the latest sample put the probe. So a sensor that's read more often than the winch skips rows, and a delayed one is misplaced. With the `timing` setting, each reading can be placed by the time that it was taken. Times are whole microseconds on one clock, from 0 to 10^18.
+
+```stet
+import wells/depth_aligner {
+  Aligner, Cable, Settings, Timing, metre, millimetre, millisecond, second,
+}
+
+fn main() {
+  settings = Settings {
+    offsets: [0],
+    step: 10 * millimetre,
+    reversal_margin: 100 * millimetre,
+    cable: Cable { stretch: 180, weight: 4_000 },
+    sticking_rise: 200,
+    timing: Timing { start_time: 0, kept_samples: 10, max_waiting: 100, max_gap: second / 4 },
+  }
+
+  var aligner = Aligner.new(settings, 1_000 * metre, 7_000)
+  var values = aligner.blank_row()
+  for tick in 1..=20 {
+    time = tick * 20 * millisecond
+    if aligner.record_at(time, 0, F32(tick)) is not (:filed | :waiting) {
+      Log.line("a reading was turned away")
+    }
+
+    // The winch reports once for every five readings.
+    if tick % 5 == 0 {
+      aligner.move_at(time, 1_000 * metre - tick * 10 * millimetre, 7_000)
+      while aligner.next_row(edit values) is some(depth) { Console.print("{depth} {values}") }
+    }
+  }
+
+  aligner.finish()
+  while aligner.next_row(edit values) is some(depth) { Console.print("{depth} {values}") }
+  if aligner.lost_count() > 0 { Log.line("{aligner.lost_count()} readings waited and were lost") }
+}
+```
+
+| Call | What it does |
+|-|-|
+| `move_at(time, length, tension)` | Takes the place of `move_to`, which fails with `:time_needed`. The sample is judged in the same way, and makes the same rows due. It fails with `:time_not_later` unless it's later than the last believed one. |
+| `record_at(time, sensor, reading)` | Files a reading where that sensor was at that time. Readings can come in any order. `record` still works as it does without timing. |
+| `waiting_count()` | Says how many readings are waiting. |
+| `lost_count()` | Says how many waited, and then had no depth, were too late or were still waiting at `finish`. |
+
+After the usual failures, `move_at` and `record_at` fail with `:no_timing` without the setting, or else with `:time_out_of_range`.
+
+A reading at a believed sample's time takes the depth and the judgement of sticking that the sample left, and the start counts as a believed sample. Between two of them, if the earlier left the probe judged stuck, the reading takes that depth and is marked. Otherwise it's unmarked, and the depth is on the straight line in time between the two, rounded to the shallower micrometre.
+
+| `record_at` returns | When |
+|-|-|
+| `:filed` | It has a depth, and its row is open. |
+| `:too_late` | Its row has gone, or it's older than the oldest kept sample. |
+| `:no_depth` | It's between believed samples that are more than `max_gap` apart, or that had a doubted one reported between them. |
+| `:waiting` | It's later than the last believed sample. The first believed sample at or after its time files it, or counts it as lost. It's then in time for any row that you haven't taken, however far the probe has moved. |
+| `:no_room` | It would wait, but `max_waiting` others already do. |
+
+| Part of `Timing` | How to choose it | Memory |
+|-|-|-|
+| `start_time` | The time of the length and tension that you give `Aligner.new`. Check one from outside with `Time.of(n)`. | None |
+| `kept_samples`, 2 to 100,000 | The samples that come in the longest time that a reading lags the winch, plus two. Half a second at ten samples a second needs 7. | 40 bytes each, so at most 4 MB |
+| `max_waiting`, 0 to 1,000,000 | The readings that all of the sensors take in the longest time between believed samples, plus any time that the winch lags them. Allow for doubt, since readings go on waiting through it. 32 sensors at 200 a second need 1,920 for 0.3 s. | About 100 bytes each, and at most 89 MB |
+| `max_gap`, 1 microsecond to 60 s | Above the usual time between samples plus its jitter, and no longer than you'd trust the probe to keep a steady speed. Two and a half times the usual bridges one dropped sample. | None |
+
+That memory is allocated at the start, and doesn't count toward `max_cells`.
+
+Timing has limits.
+- **`reversal_margin` has to cover the probe's travel during a reading's delay,** on top of any reversal, since rows don't wait for readings. At 0.5 m/s, half a second's delay needs 250 mm more.
+- **A false time far in the future is believed.** After a believed sample with one, the readings that were waiting are lost, and every true sample fails with `:time_not_later`. A reading with one takes up room until `finish`. So check times against your own clock first.
+
 ## Limits, memory and speed
 Lengths go up to 50 km and tension to ±500 kN, which keeps the arithmetic within 64 bits. A call fails, and changes nothing, if a length or a tension is outside that or a reading isn't finite. The settings have ranged types, so check one that comes from outside with, say, `Length.of(n)`.
 
@@ -88,24 +159,34 @@ Each sensor's ring has about (its height above the lowest sensor + the margin) /
 
 bench/main.stet logs 10 km with 32 sensors on a 31 m probe, which is 320 million readings and 4 million rows. That took 2 to 3 seconds on one core, and 3.5 MB. A 100 m well and a 50 km one took the same memory.
 
+bench/timed.stet logs the same readings with timing, at 20 for each sensor between samples. That took 14 seconds (44 ns a reading) when nearly all of them waited, and 12 when they came half a second late, on a machine where bench/main.stet took 1.2. It used 3.7 MB, for a 100 m well or a 50 km one.
+
 ## What's proved
 These hold for every probe and any series of calls. "Depth" here is the depth that the aligner has worked out, and "stretch" is what the `Cable` that you gave says.
 
 **Rows and readings**
 - Rows come out deepest first, one step apart, with none repeated or left out.
 - Until `finish`, a row is released exactly when every sensor has cleared it by the reversal margin. After it, the rows are released up to the shallowest that a sensor reached.
-- A reading that's filed is added to the row nearest its sensor's depth, and to no other. A reading is `:too_late` only if that row has been released or is below the start of the log, which never happens within the margin of the probe's highest point.
-- Once a reading is filed, its row comes out with a value for that sensor, at the latest when you take the rows after `finish`.
+- An untimed reading that's filed is added to the row nearest its sensor's depth, and to no other. One is `:too_late` only if that row has been released or is below the start of the log, which never happens within the margin of the probe's highest point.
+- Once a reading is filed, timed or not, its row comes out with a value for that sensor, at the latest when you take the rows after `finish`.
 - A value is `:missing` exactly when no reading was filed there, and no row inherits another's readings. Any other value is the running F64 sum of its readings divided by their count, and is `:stuck` exactly when one was taken while the probe was judged stuck.
+
+**Timing**
+- A timed sample is judged as an untimed one is, and makes the same rows due.
+- `record_at` answers exactly as its table says. A reading that it files is added to the row nearest its sensor's depth at that time, with the mark that's described there, and to no other.
+- That depth is never beyond either of the samples around it. If it's within the margin of the probe's highest point, and those samples are still kept, the reading is filed.
+- A believed sample settles exactly the waiting readings up to its time. Each adds one to the count of its own row, with its mark, if it has a depth and that row is still to come. Otherwise it adds one to the lost count, as do those that are waiting at `finish`.
+- The depth and the mark for a given time never change while its samples are kept, and are the same for a reading that waited. So when a reading arrives doesn't change its row or its mark.
 
 **Doubt**
 - A sample is doubted exactly when the two rules above say so, and with neither setting, never.
-- A reading that doesn't fail is `:no_depth` exactly when the latest sample was doubted.
-- Doubted samples, and the readings taken under them, leave no trace. The rows, the depth and the judgement of sticking are exactly those of the same calls with them left out and neither setting given.
+- An untimed reading that doesn't fail is `:no_depth` exactly when the latest sample was doubted.
+- A doubted sample, timed or not, changes no row, no kept sample and no waiting reading.
+- In a log with no timed readings, doubted samples and the readings taken under them leave no trace. The rows, the depth and the judgement of sticking are exactly those of the same calls with them left out and neither setting given.
 
 **Depth and sticking,** where only the samples that are believed count
 - After a move that leaves the probe judged free, its depth is the length that you gave plus the stretch from the tension that you gave, less what the start and the cable's weight explain. Rounding costs at most a micrometre, plus the stretch of one newton and of one millimetre of cable.
-- While the probe is judged stuck, its depth doesn't change, and all of a sensor's readings go to one row.
+- While the probe is judged stuck, its depth doesn't change, and all of a sensor's untimed readings go to one row. A timed reading that was taken then gets that same depth, if it gets one.
 - Each move judges the probe stuck or free exactly as `Tracker.follows_from` in motion.stet says. The next five follow from that.
 - A free probe is never judged stuck unless the tension has risen by `sticking_rise`.
 - If the tension goes on rising with no cable paid out, and over half of the cable that's wound in goes into stretch, both at each sample and since the rise began, the probe is judged stuck from the first sample that's `sticking_rise` above where the rise began.
@@ -116,7 +197,9 @@ These hold for every probe and any series of calls. "Depth" here is the depth th
 **Memory and failures**
 - `Aligner.new` succeeds exactly when there's a sensor, the length and tension are in range, and the rings fit in `max_cells`. That assumes that the machine has the memory for them.
 - `move_to`, `record`, `next_row` and `finish` never allocate, and the rings' sizes depend only on the settings.
-- No index or sum can go out of range, short of 2^64 readings at one depth.
+- The kept samples, and the readings that wait for a sample or for their row, never outnumber what `Timing` allows.
+- `move_at` and `record_at` fail exactly when this page says, and then change nothing.
+- No index or sum can go out of range, short of 2^64 readings at one depth, or 2^63 that have waited.
 
 ## What's checked at run time
 The size of the list that's passed to `next_row` is checked on each call, and a wrong one panics.
@@ -125,6 +208,9 @@ The size of the list that's passed to `next_row` is checked on each call, and a 
 - That a real probe is where the aligner says, and how far it really travels while its depth is held. The proofs stop at the length, the tension and the data sheet. The rest is tested on the simulated well, with noise, light and heavy drag, and a data sheet that's a fifth off. That well follows the same physics as the code, and no real well's data has been tried.
 - That a snag is noticed through noise, since the proof needs the tension to rise at every sample. Likewise, that a probe that's pulled and eased stays judged stuck until it moves, and is soon freed if it slides off after the cable has been eased.
 - That the samples that are doubted are the false ones. That's tested by putting false samples, slack and gaps into the simulated well's log, and by setting a probe on a ledge.
+- That doubt leaves no trace in a log with timed readings. The readings that are left out are then those between the believed samples on either side of a doubted one, and any that had no room.
+- That a reading that waited adds its own value to its row's sum, and the order that those are added in. Its row, its mark and that it counts once are proved.
+- That `move_at` and `record_at` never allocate.
 - Which `Problem` a refused call fails with.
 
-The package is also compared with a plain version in tests/, which keeps every reading and judges doubt, depth and sticking for itself. test/largest.stet logs a 50 km well with 10 million cells, with and without faults. The times, and the bytes that a cell takes, were measured by hand.
+The package is also compared with a plain version in tests/, which keeps every reading and judges doubt, depth and sticking for itself, with and without timing. test/largest.stet logs a 50 km well with 10 million cells, with and without faults, and test/largest_timed.stet logs one with the largest `Timing`. The times, and the bytes that cells and timing take, were measured by hand.
