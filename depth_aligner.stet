@@ -10,7 +10,6 @@ must only panic explicitly
 
 part timing
 
-import hint
 import ./doubt { Screen }
 import ./grid { Distance, Split, locate, nearest_row, row_at, split }
 import ./motion { Tracker, Winch }
@@ -364,7 +363,10 @@ fn Aligner.follow(edit self, now: Winch) {
   @tracker.update(now, @screen.believed_depth)
   @position = locate(@tracker.depth, @step)
   @highest = min(@highest, @tracker.depth)
-  @held = row_at(@highest - @lowest_offset + @reversal_margin, @step)
+
+  // A sample that clears no row needs no division here.
+  edge = @highest - @lowest_offset + @reversal_margin
+  if edge + @step / 2 < @held * @step { @held = row_at(edge, @step) }
 }
 
 // Files a reading at the depth where its sensor is now.
@@ -448,7 +450,12 @@ pub fn Aligner.next_row(edit self, edit values: [Value]) -> Int? {
 
   if not @has_row() { return none }
   for index in 0..values.size { values[index] = @sensors[index].ring.advance().value() }
-  if not @overflow.is_empty() { refill(edit @sensors, edit @overflow, @next) }
+
+  // Only a log with timing overflows. Testing for that first makes one without it faster.
+  if @trail is not none and not @overflow.is_empty() {
+    refill(edit @sensors, edit @overflow, @next)
+  }
+
   depth = @next * @step
   @next -= 1
   depth

@@ -167,8 +167,6 @@ fn Aligner.file(edit self, sensor: Size, reading: F32, place: Place?) -> TimedFi
 fn refill(edit sensors: [Sensor], edit overflow: Overflow, released: Distance) {
   claim is_refilled(sensors, overflow, old sensors, old overflow, released, sensors.size)
 
-  // Inlined, this slows the caller's loop even in a log without timing.
-  hint.no_inline()
   for index in 0..sensors.size {
     invariant is_refilled(sensors, overflow, old sensors, old overflow, released, index)
 
