@@ -169,12 +169,12 @@ These hold for every probe and any series of calls. "Depth" here is the depth th
 - Until `finish`, a row is released exactly when every sensor has cleared it by the reversal margin. After it, the rows are released up to the shallowest that a sensor reached.
 - An untimed reading that's filed is added to the row nearest its sensor's depth, and to no other. One is `:too_late` only if that row has been released or is below the start of the log, which never happens within the margin of the probe's highest point.
 - Once a reading is filed, timed or not, its row comes out with a value for that sensor, at the latest when you take the rows after `finish`.
-- A value is `:missing` exactly when no reading was filed there, and no row inherits another's readings. Any other value is the running F64 sum of its readings divided by their count, and is `:stuck` exactly when one was taken while the probe was judged stuck.
+- A value is `:missing` exactly when no reading was filed there, and no row inherits another's readings. Any other value is the running F64 sum of its readings divided by their count, and is `:stuck` exactly when one was taken while the probe was judged stuck. For readings that waited, that sum is only tested.
 
 **Timing**
 - A timed sample is judged as an untimed one is, and makes the same rows due.
 - `record_at` answers exactly as its table says. A reading that it files is added to the row nearest its sensor's depth at that time, with the mark that's described there, and to no other.
-- That depth is never beyond either of the samples around it. If it's within the margin of the probe's highest point, and those samples are still kept, the reading is filed.
+- That depth is never beyond either of the samples around it. If it's within the margin of the probe's highest point, and both samples have come and are still kept, `record_at` files the reading.
 - A believed sample settles exactly the waiting readings up to its time. Each adds one to the count of its own row, with its mark, if it has a depth and that row is still to come. Otherwise it adds one to the lost count, as do those that are waiting at `finish`.
 - The depth and the mark for a given time never change while its samples are kept, and are the same for a reading that waited. So when a reading arrives doesn't change its row or its mark.
 
