@@ -159,7 +159,7 @@ Each sensor's ring has about (its height above the lowest sensor + the margin) /
 
 bench/main.stet logs 10 km with 32 sensors on a 31 m probe, which is 320 million readings and 4 million rows. That took 2 to 3 seconds on one core, and 3.5 MB. A 100 m well and a 50 km one took the same memory.
 
-bench/timed.stet logs the same readings with timing, at 20 for each sensor between samples. That took 14 seconds (44 ns a reading) when nearly all of them waited, and 12 when they came half a second late, on a machine where bench/main.stet took 1.2. It used 3.7 MB, for a 100 m well or a 50 km one.
+bench/timed.stet logs the same readings with timing, at 20 for each sensor between samples. That took 14 to 17 seconds (about 50 ns a reading) when nearly all of them waited, and 12 to 15 when they came half a second late, on a machine where bench/main.stet took 1.2. It used 3.7 MB, for a 100 m well or a 50 km one.
 
 ## What's proved
 These hold for every probe and any series of calls. "Depth" here is the depth that the aligner has worked out, and "stretch" is what the `Cable` that you gave says.
