@@ -15,7 +15,7 @@ import ./grid { Distance, Split, locate, nearest_row, row_at, split }
 import ./motion { Tracker, Winch }
 import ./ring { Cell, Ring }
 import ./trail { Fix, Leg, Place, Spot, Trail, as_spot }
-import ./units { Depth, Tension }
+import ./units { CorrectedDepth, Correction, Depth, Tension }
 import ./waiting { Queue, Reading }
 
 pub const millimetre = units.millimetre
@@ -96,6 +96,7 @@ pub type Problem =
   | no_timing
   | time_out_of_range
   | time_not_later
+  | correction_out_of_range
 
 Problem is Shown {
   fn text(self) -> Text {
@@ -112,6 +113,7 @@ Problem is Shown {
       :no_timing => "a timed call needs the timing setting"
       :time_out_of_range => "the time isn't between 0 and 10^18 microseconds"
       :time_not_later => "the sample is no later than the last one that was believed"
+      :correction_out_of_range => "the corrections would add up to more than 100 m either way"
     }
   }
 }
@@ -133,10 +135,13 @@ pub unique type Aligner {
   // The tracker only sees the samples that the screen believes.
   internal readonly screen: Screen,
   internal readonly tracker: Tracker,
-  // Where the tracker's depth is among the rows.
+  // What's added to the tracker's depth to give the probe's. Neither the screen nor the tracker
+  // sees it.
+  internal readonly correction: Correction = 0,
+  // Where the probe's depth is among the rows.
   position: Split,
   // The shallowest depth that the probe has reached.
-  highest: Depth,
+  highest: CorrectedDepth,
   // The number of the row that will be released next.
   internal readonly next: Distance,
   // The number of the deepest row that can't be released yet.
@@ -160,7 +165,8 @@ pub unique type Aligner {
 
   claim any sensor in @sensors { sensor.offset == @lowest_offset }
   claim any sensor in @sensors { sensor.offset == @highest_offset }
-  claim @position.is_of(@tracker.depth + @step / 2, @step) and @highest <= @tracker.depth
+  claim @position.is_of(@tracker.depth + @correction + @step / 2, @step)
+  claim @highest <= @tracker.depth + @correction
   claim @held
     == if @is_finished {
       nearest_row(@highest - @highest_offset, @step) - 1
@@ -310,12 +316,12 @@ pub fn Aligner.new(settings: Settings, length: Int, tension: Int) -> Aligner fai
 
 pub fn Aligner.sensor_count(self) -> Size { @sensors.size }
 
-// The probe's true depth, which is that of a sensor whose offset is 0.
-pub fn Aligner.depth(self) -> Int { @tracker.depth }
+// The probe's true depth, which is that of a sensor whose offset is 0. It includes any corrections.
+pub fn Aligner.depth(self) -> Int { @tracker.depth + @correction }
 
 pub fn Aligner.is_stuck(self) -> Bool { @tracker.is_stuck() }
 
-// Whether the latest sample was doubted. If so, depth and is_stuck are as of the last that wasn't.
+// Whether the latest sample was doubted. If so, depth and is_stuck go by the last that wasn't.
 pub fn Aligner.is_doubted(self) -> Bool { @screen.is_doubted() }
 
 // Makes a list of the right size for next_row to write to.
@@ -361,12 +367,22 @@ fn Aligner.follow(edit self, now: Winch) {
   if @screen.is_doubted() { return }
 
   @tracker.update(now, @screen.believed_depth)
-  @position = locate(@tracker.depth, @step)
-  @highest = min(@highest, @tracker.depth)
+  @position = locate(@depth(), @step)
+  @highest = min(@highest, @depth())
 
   // A sample that clears no row needs no division here.
   edge = @highest - @lowest_offset + @reversal_margin
   if edge + @step / 2 < @held * @step { @held = row_at(edge, @step) }
+}
+
+// Adds this much to the probe's depth from now on, so a positive amount is deeper. Call next_row
+// after this until it returns none, as after a move.
+pub fn Aligner.correct_depth(edit self, amount: Int) fails Problem {
+  if @is_finished { fail :finished }
+  @correction = Correction.of(i128(@correction) + amount) else fail :correction_out_of_range
+  @position = locate(@depth(), @step)
+  @highest = min(@highest, @depth())
+  @held = row_at(@highest - @lowest_offset + @reversal_margin, @step)
 }
 
 // Files a reading at the depth where its sensor is now.
@@ -404,7 +420,7 @@ pub fn Aligner.record(edit self, sensor: Int, reading: F32) -> Filing fails Prob
   proof grid.row_above_is_nearest(
     @position,
     @sensors[sensor].split_offset,
-    @tracker.depth,
+    @depth(),
     @sensors[sensor].offset,
     @step,
   )
@@ -529,7 +545,7 @@ spec fn Aligner.measures_jumps_from(self, length: Int, tension: Int) -> Bool {
 internal spec fn Aligner.row_of(self, sensor: Int) -> Int {
   require 0 <= sensor < @sensors.size
 
-  nearest_row(@tracker.depth - @sensors[sensor].offset, @step)
+  nearest_row(@depth() - @sensors[sensor].offset, @step)
 }
 
 // The readings that are held for a sensor at a row.

@@ -14,6 +14,12 @@ pub type Step = Int where 1 <= it <= max_length
 // A true depth can be outside the range of a Length, since it allows for the cable's stretch.
 pub type Depth = Int where -2_000 * kilometre <= it <= 2_000 * kilometre
 
+pub const max_correction = 100 * metre
+
+// The total of a log's corrections, and a Depth with that added.
+pub type Correction = Int where -max_correction <= it <= max_correction
+pub type CorrectedDepth = Int where -2_001 * kilometre <= it <= 2_001 * kilometre
+
 // In newtons. A load cell can read a little below zero when the cable is slack.
 pub type Tension = Int where -500_000 <= it <= 500_000
 

@@ -1,0 +1,142 @@
+// Corrections to the depth in mid-log.
+import depth_aligner { Aligner, Cable, Filing, Settings, Value, metre, millimetre }
+
+const bottom = 3_000 * metre
+const steady = 15_000
+
+const usual = Settings {
+  offsets: [0],
+  step: 100 * millimetre,
+  reversal_margin: metre,
+  cable: Cable { stretch: 180, weight: 0 },
+  sticking_rise: 200,
+}
+
+// An aligner, and the rows that it has released. Lengths and depths here are in millimetres.
+data Run { aligner: Aligner, rows: List<(Int, List<Value>)> = [] }
+
+fn Run.new(settings: Settings = usual) -> Run {
+  Run { aligner: Aligner.new(settings, bottom, steady) }
+}
+
+fn Run.take_rows(edit self) {
+  var values = @aligner.blank_row()
+  while @aligner.next_row(edit values) is some(depth) { @rows.push((depth / millimetre, values)) }
+}
+
+fn Run.sample(edit self, length: Int, tension: Int = steady) {
+  @aligner.move_to(length * millimetre, tension)
+  @take_rows()
+}
+
+fn Run.correct(edit self, amount: Int) {
+  @aligner.correct_depth(amount * millimetre)
+  @take_rows()
+}
+
+fn Run.read(edit self, reading: F32, sensor: Int = 0) -> Filing { @aligner.record(sensor, reading) }
+
+fn Run.is_at(self, depth: Int) -> Bool { @aligner.depth() == depth * millimetre }
+
+// Finishes the log, and returns the values that a sensor has in it.
+fn Run.finish(edit self, sensor: Int = 0) -> List<(Int, Value)> {
+  @aligner.finish()
+  @take_rows()
+  @rows.map(row => (row.0, row.1[sensor])).filter(row => row.1 is not :missing)
+}
+
+test "a correction moves the probe at once, and is added to later samples" {
+  var run = Run.new()
+  run.sample(2_999_800)
+  expect run.read(1.0) == :filed
+  run.correct(-200)
+  expect run.is_at(2_999_600)
+  expect run.read(2.0) == :filed
+  run.sample(2_999_700)
+  expect run.is_at(2_999_500)
+  expect run.read(3.0) == :filed
+  expect run.finish()
+    == [(2_999_800, :measured(1.0)), (2_999_600, :measured(2.0)), (2_999_500, :measured(3.0))]
+}
+
+test "a deeper correction goes back over rows, as a reversal does" {
+  var run = Run.new()
+  run.sample(2_999_800)
+  expect run.read(1.0) == :filed
+  run.sample(2_999_500)
+  expect run.read(5.0) == :filed
+  run.correct(270)
+  expect run.is_at(2_999_770)
+  expect run.read(3.0) == :filed
+  expect run.finish() == [(2_999_800, :measured(2.0)), (2_999_500, :measured(5.0))]
+  expect run.rows.last() == (2_999_500, [:measured(5.0)])
+}
+
+test "the rows that a correction makes due have to be taken before a reading" {
+  var run = Run.new(Settings { ..usual, offsets: [0, 200 * millimetre], reversal_margin: 0 })
+  var values = run.aligner.blank_row()
+  run.aligner.correct_depth(-500 * millimetre)
+  for taken in 0..5 {
+    expect run.read(1.0) fails :rows_waiting
+    expect run.aligner.next_row(edit values) == bottom - taken * usual.step
+  }
+
+  expect run.read(1.0) == :filed
+  expect run.read(2.0, sensor: 1) == :filed
+  expect run.finish() == [(2_999_500, :measured(1.0))]
+  expect run.finish(sensor: 1) == [(2_999_300, :measured(2.0))]
+}
+
+test "a correction is refused beyond a total of 100 m, and after the log is finished" {
+  var run = Run.new(Settings { ..usual, reversal_margin: 200 * metre })
+  run.correct(60_000)
+  run.correct(40_000)
+  expect run.is_at(3_100_000)
+  expect run.aligner.correct_depth(1) fails :correction_out_of_range
+  run.correct(-200_000)
+  for amount in [-1, Int.max_value(), Int.min_value()] {
+    expect run.aligner.correct_depth(amount) fails :correction_out_of_range
+    expect run.is_at(2_900_000)
+  }
+
+  expect run.correct(0) succeeds
+  expect run.finish().is_empty()
+  expect run.aligner.correct_depth(each(0, Int.max_value())) fails :finished
+}
+
+test "a jump is measured without the correction" {
+  var run = Run.new(Settings { ..usual, max_jump: metre })
+  run.correct(-5_000)
+  run.sample(2_999_900)
+  expect not run.aligner.is_doubted() and run.is_at(2_994_900)
+  run.sample(2_994_900)
+  expect run.aligner.is_doubted()
+  expect run.finish().is_empty()
+}
+
+test "stretch is worked out from the winch's own length" {
+  var run = Run.new()
+  run.correct(-100_000)
+  run.sample(3_000_000, 15_100)
+  expect run.is_at(2_900_054)
+  expect run.finish().is_empty()
+}
+
+test "a correction in doubt moves the probe, and ends neither the doubt nor a run of jumps" {
+  var run = Run.new(Settings { ..usual, max_jump: metre })
+  run.sample(2_990_000)
+  run.sample(2_990_000)
+  run.correct(-10_000)
+  expect run.is_at(2_990_000) and run.rows.size == 100
+  expect run.read(1.0) == :no_depth
+  run.sample(2_990_000)
+  expect not run.aligner.is_doubted() and run.is_at(2_980_000)
+}
+
+test "undoing a correction doesn't bring back the rows that it released" {
+  var run = Run.new()
+  run.correct(-1_100)
+  run.correct(1_100)
+  expect run.is_at(3_000_000)
+  expect run.read(1.0) == :too_late
+}
