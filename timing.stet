@@ -51,8 +51,14 @@ pub fn Aligner.move_at(edit self, time: Int, length: Int, tension: Int) fails Pr
   @follow(now)
   if @is_doubted() { return }
 
-  place = Place { depth: @tracker.depth, is_stuck: @is_stuck() }
-  later = Fix { time: moment, place, follows_doubt }
+  later = Fix {
+    time: moment,
+    depth: @tracker.depth,
+    correction: @correction,
+    is_stuck: @is_stuck(),
+    follows_doubt,
+  }
+
   @settle(Leg { earlier, later, max_gap })
   if edit @trail is some(kept) { kept.add(later) }
 }
@@ -115,7 +121,7 @@ pub fn Aligner.record_at(edit self, time: Int, sensor: Int, reading: F32) -> Tim
 
 // Files or loses each waiting reading that was taken on this leg.
 fn Aligner.settle(edit self, leg: Leg) {
-  proved require @trail?.latest() == leg.earlier and @highest <= leg.later.place.depth
+  proved require @trail?.latest() == leg.earlier and @highest <= leg.highest()
   claim @differs_by_readings_from(old self) and @has_settled(old self, leg)
 
   spec var done = List<Reading>()
@@ -176,8 +182,7 @@ fn refill(edit sensors: [Sensor], edit overflow: Overflow, released: Distance) {
 }
 
 fn Timing.trail_from(self, depth: Depth) -> Trail {
-  start = Fix { time: @start_time, place: Place { depth, is_stuck: false } }
-  Trail.new(@kept_samples, @max_gap, start)
+  Trail.new(@kept_samples, @max_gap, Fix { time: @start_time, depth })
 }
 
 // The claims above are written in terms of these definitions.
@@ -217,8 +222,13 @@ spec fn Aligner.has_filed(self, before: Aligner, sensor: Int, reading: F32, spot
 
 // What a sample at this time has left, if it was believed.
 spec fn Aligner.fix_after(self, before: Aligner, time: Time) -> Fix {
-  place = Place { depth: @tracker.depth, is_stuck: @tracker.grip is not :free }
-  Fix { time, place, follows_doubt: before.screen.verdict is not :believed }
+  Fix {
+    time,
+    depth: @tracker.depth,
+    correction: @correction,
+    is_stuck: @tracker.grip is not :free,
+    follows_doubt: before.screen.verdict is not :believed,
+  }
 }
 
 // Whether the readings up to the end of this leg have been counted, and just the rest still wait.

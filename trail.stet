@@ -1,16 +1,26 @@
 // Remembers where the probe was at the latest believed samples, and works out where it was in
 // between.
 
-import ./units { Depth, Time, second }
+import ./units { CorrectedDepth, Correction, Depth, Time, second }
 
 pub type KeptSamples = Int where 2 <= it <= 100_000
 pub type Gap = Int where 1 <= it <= 60 * second
 
 // Where the probe was judged to be, and whether it was judged stuck.
-pub data Place { depth: Depth, is_stuck: Bool }
+pub data Place { depth: CorrectedDepth, is_stuck: Bool }
 
-// What a believed sample left, and whether the sample that was reported before it was doubted.
-pub data Fix { time: Time, place: Place, follows_doubt: Bool = false }
+// What a believed sample left.
+pub data Fix {
+  time: Time,
+  depth: Depth,
+  // The total of the corrections before the sample, which has to be added to that depth.
+  correction: Correction = 0,
+  is_stuck: Bool = false,
+  // Whether the sample that was reported before it was doubted.
+  follows_doubt: Bool = false,
+}
+
+fn Fix.place(self) -> Place { Place { depth: @depth + @correction, is_stuck: @is_stuck } }
 
 // The way from one believed sample to the next.
 pub data Leg { earlier: Fix, later: Fix, max_gap: Gap }
@@ -41,7 +51,9 @@ pub fn Trail.add(edit self, fix: Fix) {
   proved require fix.time > @latest().time
   claim @follows_from(old self, fix) and @latest() == fix
   claim every depth: Int {
-    if (old self).stays_below(depth) and depth <= fix.place.depth { @stays_below(depth) }
+    if (old self).stays_below(depth) and depth <= @leg_to(@fixes.size - 1).highest() {
+      @stays_below(depth)
+    }
   }
 
   // A reading that comes later is put where it would have been if it had come sooner.
@@ -67,7 +79,7 @@ pub fn Trail.place_at(self, time: Time) -> Place? {
   proved require @oldest().time <= time <= @latest().time
   claim as_spot(result) == @spot_at(time)
   claim if result is some(place) {
-    any index in 0..@fixes.size { @fixes[index].place.depth <= place.depth }
+    any index in 0..@fixes.size { @leg_to(index).highest() <= place.depth }
   }
 
   var low = 0, high = @fixes.size - 1
@@ -86,35 +98,37 @@ pub fn Leg.place_at(self, time: Time) -> Place? {
   proved require @earlier.time <= time <= @later.time
   claim as_spot(result) == @spot_at(time)
 
-  // The probe is never put beyond where either sample left it.
+  // But for the corrections, the probe is never put beyond where either sample left it.
   claim if result is some(place) {
-    min(@earlier.place.depth, @later.place.depth)
-      <= place.depth
-      <= max(@earlier.place.depth, @later.place.depth)
+    correction = if time == @earlier.time { @earlier.correction } else { @later.correction }
+    min(@earlier.depth, @later.depth)
+      <= place.depth - correction
+      <= max(@earlier.depth, @later.depth)
   }
 
   // Readings that are taken while it's judged stuck are never spread.
-  claim if result is some(place) and @earlier.place.is_stuck and time < @later.time {
-    place == @earlier.place
+  claim if result is some(place) and @earlier.is_stuck and time < @later.time {
+    as_spot(place) == @earlier.spot()
   }
 
-  if time == @earlier.time { return @earlier.place }
-  if time == @later.time { return @later.place }
+  // A reading from this moment may have been filed already, so a later correction mustn't move it.
+  if time == @earlier.time { return @earlier.place() }
+  if time == @later.time { return @later.place() }
 
   gap = @later.time - @earlier.time
   if gap > @max_gap or @later.follows_doubt { return none }
-  if @earlier.place.is_stuck { return @earlier.place }
+  if @earlier.is_stuck { return @earlier.place() }
 
-  travel = @later.place.depth - @earlier.place.depth
+  travel = @later.depth - @earlier.depth
   so_far = travel.mul_div(time - @earlier.time, gap, :floor) else never
   proof line_is_weighted_mean(
-    @earlier.place.depth,
-    @later.place.depth,
+    @earlier.depth,
+    @later.depth,
     time - @earlier.time,
     @later.time - time,
     so_far,
   )
-  Place { depth: @earlier.place.depth + so_far, is_stuck: false }
+  Place { depth: @earlier.depth + so_far + @later.correction, is_stuck: false }
 }
 
 // The claims are written in terms of these definitions, which share nothing with the code.
@@ -127,16 +141,20 @@ pub spec fn as_spot(place: Place?) -> Spot? {
   Spot { depth, is_stuck }
 }
 
+spec fn Fix.spot(self) -> Spot { Spot { depth: @depth + @correction, is_stuck: @is_stuck } }
+
 // The whole rule for where a reading was taken, if it was on this leg.
 pub spec fn Leg.spot_at(self, time: Int) -> Spot? {
   (since, until) = (time - @earlier.time, @later.time - time)
   if since < 0 or until < 0 { return none }
-  if since == 0 { return as_spot(@earlier.place) }
-  if until == 0 { return as_spot(@later.place) }
+  if since == 0 { return @earlier.spot() }
+  if until == 0 { return @later.spot() }
   if since + until > @max_gap or @later.follows_doubt { return none }
-  if @earlier.place.is_stuck { return Spot { depth: @earlier.place.depth, is_stuck: true } }
+  if @earlier.is_stuck { return @earlier.spot() }
 
-  weighted = @earlier.place.depth * until + @later.place.depth * since
+  // Any correction that was made between the samples applies to both.
+  weighted =
+    (@earlier.depth + @later.correction) * until + (@later.depth + @later.correction) * since
   Spot { depth: weighted.floor_div(since + until), is_stuck: false }
 }
 
@@ -159,8 +177,13 @@ pub spec fn Trail.follows_from(self, before: Trail, fix: Fix) -> Bool {
     and @fixes.items() == all[max(0, all.size - @capacity)..]
 }
 
+// The shallowest that the probe was left by either sample, or by the corrections between them.
+pub spec fn Leg.highest(self) -> Int {
+  min(@earlier.depth + @earlier.correction, min(@earlier.depth, @later.depth) + @later.correction)
+}
+
 pub spec fn Trail.stays_below(self, depth: Int) -> Bool {
-  every index in 0..@fixes.size { depth <= @fixes[index].place.depth }
+  every index in 0..@fixes.size { depth <= @leg_to(index).highest() }
 }
 
 proof fn spot_is_on_leg(path: Trail, index: Size, time: Int) {

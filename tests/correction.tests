@@ -1,5 +1,8 @@
 // Corrections to the depth in mid-log.
-import depth_aligner { Aligner, Cable, Filing, Settings, Value, metre, millimetre }
+import depth_aligner {
+  Aligner, Cable, Filing, Settings, TimedFiling, Timing, Value, metre, millimetre, millisecond,
+  second,
+}
 
 const bottom = 3_000 * metre
 const steady = 15_000
@@ -139,4 +142,59 @@ test "undoing a correction doesn't bring back the rows that it released" {
   run.correct(1_100)
   expect run.is_at(3_000_000)
   expect run.read(1.0) == :too_late
+}
+
+const timed = Settings {
+  ..usual,
+  timing: Timing { start_time: 0, kept_samples: 4, max_waiting: 4, max_gap: 2 * second },
+}
+
+// Times here are in milliseconds.
+fn Run.sample_at(edit self, time: Int, length: Int, tension: Int = steady) {
+  @aligner.move_at(time * millisecond, length * millimetre, tension)
+  @take_rows()
+}
+
+fn Run.read_at(edit self, time: Int, reading: F32) -> TimedFiling {
+  @aligner.record_at(time * millisecond, 0, reading)
+}
+
+test "a reading between the last sample and the next is placed as if both were corrected" {
+  var run = Run.new(timed)
+  run.sample_at(1_000, 2_999_800)
+  expect run.read_at(1_250, 1.0) == :waiting
+  run.correct(-1_000)
+  expect run.read_at(1_500, 2.0) == :waiting
+  run.sample_at(2_000, 2_999_400)
+  expect run.read_at(1_750, 3.0) == :filed
+  expect run.finish()
+    == [(2_998_700, :measured(1.0)), (2_998_600, :measured(2.0)), (2_998_500, :measured(3.0))]
+  expect run.aligner.lost_count() == 0
+}
+
+test "a reading from the last sample's time or before isn't corrected, whenever it arrives" {
+  (time, depth) = each((1_000, 2_999_800), (500, 2_999_900))
+  var run = Run.new(timed)
+  run.sample_at(1_000, 2_999_800)
+  expect run.read_at(time, 1.0) == :filed
+  run.correct(-500)
+  expect run.read_at(time, 2.0) == :filed
+  run.sample_at(2_000, 2_999_600)
+  expect run.read_at(time, 6.0) == :filed
+  expect run.finish() == [(depth, :measured(3.0))]
+}
+
+test "a late reading gets just the corrections that were made before the sample after it" {
+  var run = Run.new(timed)
+  run.correct(300)
+  run.correct(-100)
+  run.sample_at(1_000, 2_999_800)
+  run.correct(-500)
+  run.sample_at(2_000, 2_999_600)
+  run.correct(700)
+  expect run.read_at(500, 1.0) == :filed
+  expect run.read_at(1_500, 2.0) == :filed
+  expect run.read(3.0) == :filed
+  expect run.finish()
+    == [(3_000_100, :measured(1.0)), (3_000_000, :measured(3.0)), (2_999_400, :measured(2.0))]
 }
