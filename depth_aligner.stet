@@ -97,6 +97,7 @@ pub type Problem =
   | time_out_of_range
   | time_not_later
   | correction_out_of_range
+  | probe_stuck
 
 Problem is Shown {
   fn text(self) -> Text {
@@ -114,6 +115,7 @@ Problem is Shown {
       :time_out_of_range => "the time isn't between 0 and 10^18 microseconds"
       :time_not_later => "the sample is no later than the last one that was believed"
       :correction_out_of_range => "the corrections would add up to more than 100 m either way"
+      :probe_stuck => "the correction has to wait until the probe is no longer judged stuck"
     }
   }
 }
@@ -379,10 +381,23 @@ fn Aligner.follow(edit self, now: Winch) {
 // after this until it returns none, as after a move.
 pub fn Aligner.correct_depth(edit self, amount: Int) fails Problem {
   if @is_finished { fail :finished }
-  @correction = Correction.of(i128(@correction) + amount) else fail :correction_out_of_range
+  total = Correction.of(i128(@correction) + amount) else fail :correction_out_of_range
+  if @would_spread_stuck_readings(total) { fail :probe_stuck }
+
+  @correction = total
   @position = locate(@depth(), @step)
   @highest = min(@highest, @depth())
   @held = row_at(@highest - @lowest_offset + @reversal_margin, @step)
+}
+
+// The readings that a sensor takes while the probe is judged stuck have to share a row, so it can't
+// leave one that has any. With timing, such a reading may always be yet to arrive.
+fn Aligner.would_spread_stuck_readings(self, total: Correction) -> Bool {
+  @is_stuck() and @sensors.any(sensor => {
+    row = row_at(@depth() - sensor.offset, @step)
+    row != row_at(@tracker.depth + total - sensor.offset, @step)
+      and (@trail is not none or sensor.ring.has_stuck_reading(@next - row))
+  })
 }
 
 // Files a reading at the depth where its sensor is now.

@@ -60,6 +60,12 @@ pub fn Ring.add(edit self, ahead: Size, reading: F32, is_stuck: Bool) {
   @cells[slot] = @cells[slot].plus(reading, is_stuck)
 }
 
+pub fn Ring.has_stuck_reading(self, ahead: Int) -> Bool {
+  claim result == @at(ahead).was_stuck
+
+  0 <= ahead < @cells.size and @cells[@slot(ahead)].was_stuck
+}
+
 // Takes out the next row's cell. Its slot is emptied, and becomes the one that's furthest ahead.
 pub fn Ring.advance(edit self) -> Cell {
   claim @size() == (old self).size()

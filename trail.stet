@@ -117,6 +117,8 @@ pub fn Leg.place_at(self, time: Time) -> Place? {
 
   gap = @later.time - @earlier.time
   if gap > @max_gap or @later.follows_doubt { return none }
+
+  // Any correction since then has left every sensor in the same row, or it would have been refused.
   if @earlier.is_stuck { return @earlier.place() }
 
   travel = @later.depth - @earlier.depth

@@ -198,3 +198,54 @@ test "a late reading gets just the corrections that were made before the sample 
   expect run.finish()
     == [(3_000_100, :measured(1.0)), (3_000_000, :measured(3.0)), (2_999_400, :measured(2.0))]
 }
+
+// With the cable at 2,999.8 m, this leaves the probe stuck at the bottom.
+const pulling = 15_400
+
+test "a correction that would spread a stuck probe's readings is refused until it's free" {
+  var run = Run.new()
+  run.sample(2_999_800, pulling)
+  expect run.read(1.0) == :filed
+  expect run.correct(each(-300, -51, 50)) fails :probe_stuck
+  expect run.correct(100_001) fails :correction_out_of_range
+  expect run.aligner.is_stuck() and run.is_at(3_000_000)
+  expect run.read(3.0) == :filed
+
+  run.sample(2_999_800)
+  run.correct(-300)
+  expect run.read(5.0) == :filed
+  expect run.finish() == [(3_000_000, :stuck(2.0)), (2_999_500, :measured(5.0))]
+}
+
+test "a stuck probe can be corrected until it has taken a reading" {
+  var run = Run.new()
+  expect run.read(1.0) == :filed
+  run.sample(2_999_800, pulling)
+  run.correct(-300)
+  expect run.aligner.is_stuck() and run.is_at(2_999_700)
+  expect run.read(2.0) == :filed
+  expect run.finish() == [(3_000_000, :measured(1.0)), (2_999_700, :stuck(2.0))]
+}
+
+test "a stuck probe can be corrected within the row of each sensor that has read" {
+  var run = Run.new(Settings { ..usual, offsets: [0, 230 * millimetre] })
+  run.sample(2_999_800, pulling)
+  expect run.read(1.0, sensor: 1) == :filed
+  run.correct(0)
+  run.correct(-20)
+  expect run.aligner.correct_depth(-1) fails :probe_stuck
+  expect run.read(3.0, sensor: 1) == :filed
+  expect run.finish(sensor: 1) == [(2_999_800, :stuck(2.0))]
+}
+
+test "with timing, a stuck probe keeps its row for the readings that are yet to arrive" {
+  var run = Run.new(timed)
+  run.sample_at(1_000, 2_999_800, pulling)
+  expect run.correct(-300) fails :probe_stuck
+  run.correct(each(0, -50))
+  run.sample_at(2_000, 2_999_800, pulling)
+  run.sample_at(3_000, 2_999_800)
+  run.correct(-300)
+  for time in [1_000, 1_500, 2_000, 2_500] { expect run.read_at(time, F32(time)) == :filed }
+  expect run.finish() == [(3_000_000, :stuck(1_750.0))]
+}
