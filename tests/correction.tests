@@ -238,6 +238,19 @@ test "a stuck probe can be corrected within the row of each sensor that has read
   expect run.finish(sensor: 1) == [(2_999_800, :stuck(2.0))]
 }
 
+test "a probe that sticks again at a row that has gone can be corrected" {
+  var run = Run.new(Settings { ..usual, reversal_margin: 0 })
+  run.sample(2_999_800, pulling)
+  expect run.read(1.0) == :filed
+  run.sample(2_999_800)
+  run.sample(3_000_000)
+  run.sample(2_999_800, pulling)
+  expect run.read(2.0) == :too_late
+  run.correct(-300)
+  expect run.read(3.0) == :filed
+  expect run.finish() == [(3_000_000, :stuck(1.0)), (2_999_700, :stuck(3.0))]
+}
+
 test "with timing, a stuck probe keeps its row for the readings that are yet to arrive" {
   var run = Run.new(timed)
   run.sample_at(1_000, 2_999_800, pulling)

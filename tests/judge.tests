@@ -37,6 +37,11 @@ pub fn Judge.new(settings: Settings, length: Int, tension: Int) -> Judge {
 
 pub fn Judge.is_stuck(self) -> Bool { @free < @samples.size - 1 }
 
+// While the probe is stuck, a number that's different for each spell.
+pub fn Judge.spell(self) -> Int? {
+  if @is_stuck() { @free } else { none }
+}
+
 pub fn Judge.is_doubted(self) -> Bool { not @doubted.is_empty() }
 
 pub fn Judge.depth(self) -> Int { @own_depth(@samples[@free]) }

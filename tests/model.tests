@@ -4,11 +4,12 @@
 import depth_aligner { Aligner, Cable, Filing, Settings, Value }
 import ./judge { Judge }
 
-pub data Reading { sensor: Int, depth: Int, value: F32, is_stuck: Bool }
+pub data Reading { sensor: Int, depth: Int, value: F32, spell: Int? }
 
 pub data Model {
   settings: Settings,
   judge: Judge,
+  corrections: List<Int> = [],
   // Every depth that the probe has been at.
   path: List<Int>,
   readings: List<Reading> = [],
@@ -50,18 +51,47 @@ pub fn Model.new(settings: Settings, depth: Int) -> Model {
 
 pub fn Model.move_to(edit self, length: Int, tension: Int) {
   @judge.move_to(length, tension)
-  @path.push(@judge.depth())
+  @path.push(@depth())
+}
+
+pub fn Model.depth(self) -> Int { @judge.depth() + @corrections.sum() }
+
+fn Model.share_a_row(self, one: Int, other: Int) -> Bool {
+  step = @settings.step
+  (2 * one + step).floor_div(2 * step) == (2 * other + step).floor_div(2 * step)
+}
+
+fn Model.refuses(self, amount: Int) -> Bool {
+  for sensor, offset in @settings.offsets {
+    depth = @depth() - offset
+    is_pinned = @settings.timing is not none or @readings.any(reading => {
+      reading.sensor == sensor
+        and reading.spell is not none
+        and @share_a_row(reading.depth, depth)
+        and not @is_below(depth, @open)
+    })
+
+    if @judge.is_stuck() and is_pinned and not @share_a_row(depth, depth + amount) { return true }
+  }
+
+  false
 }
 
 fn Model.record(edit self, sensor: Int, value: F32) -> Filing {
   if @judge.is_doubted() { return :no_depth }
-  @file(sensor, value, @path[@path.size - 1], @judge.is_stuck())
+  @file(sensor, value, @path[@path.size - 1], @judge.spell())
 }
 
-pub fn Model.file(edit self, sensor: Int, value: F32, probe_depth: Int, is_stuck: Bool) -> Filing {
+pub fn Model.file(edit self, sensor: Int, value: F32, probe_depth: Int, spell: Int?) -> Filing {
   depth = probe_depth - @settings.offsets[sensor]
   if @is_below(depth, @open) { return :too_late }
-  @readings.push(Reading { sensor, depth, value, is_stuck })
+
+  // Whatever was accepted, one spell's readings mustn't be spread.
+  expect spell is none or @readings.all(other => {
+    other.sensor != sensor or other.spell != spell or @share_a_row(other.depth, depth)
+  })
+
+  @readings.push(Reading { sensor, depth, value, spell })
   :filed
 }
 
@@ -76,7 +106,7 @@ fn Model.value(self, sensor: Int, row: Int) -> Value {
   var sum = 0.0
   for reading in found { sum += F64(reading.value) }
   mean = F32(sum / F64(found.size))
-  if found.any(reading => reading.is_stuck) { :stuck(mean) } else { :measured(mean) }
+  if found.any(reading => reading.spell is not none) { :stuck(mean) } else { :measured(mean) }
 }
 
 // Asks for one row, and returns whether there was one.
@@ -106,6 +136,26 @@ pub fn compare_readings(edit aligner: Aligner, edit model: Model, value: F32) {
   }
 }
 
+// Returns whether the correction was accepted.
+pub fn compare_correction(edit aligner: Aligner, edit model: Model, amount: Int) -> Bool {
+  if model.refuses(amount) {
+    expect aligner.correct_depth(amount) fails :probe_stuck
+    return false
+  }
+
+  aligner.correct_depth(amount)
+  model.corrections.push(amount)
+  model.path.push(model.depth())
+  true
+}
+
+// The judge is never told of a correction.
+pub fn compare_probe(aligner: Aligner, model: Model) {
+  expect aligner.depth() == model.depth()
+  expect aligner.is_stuck() == model.judge.is_stuck()
+  expect aligner.is_doubted() == model.judge.is_doubted()
+}
+
 // A metre of this cable stretches by a micrometre for each newton. The sensors start nearly a metre
 // above the probe's depth, so that they often rise past a depth of zero.
 pub const cable = Cable { stretch: 1_000, weight: 0 }
@@ -116,13 +166,14 @@ type Short = Int where 0 <= it <= 30
 type Offsets = List<Short> where 1 <= it.size <= 4
 type ShortStep = Int where 1 <= it <= 12
 type SmallDrop = Int where 1 <= it <= 30
+type Shift = Int where -40 <= it <= 40
 type Rise = Int where -20 <= it <= 40
 
 // How much cable is wound in, and how much the tension goes up.
 data Pull { length: Rise, tension: Rise }
 
 // A sample is what a caller usually does: it moves, takes every row and reads every sensor.
-type Action = sample(Pull, u8) | move(Pull) | read(u8) | take_row
+type Action = sample(Pull, u8) | move(Pull) | read(u8) | take_row | correct(Shift)
 
 test "it agrees with a plain list of readings" (
   offsets: Offsets,
@@ -140,8 +191,11 @@ test "it agrees with a plain list of readings" (
     sticking_rise: 10,
   }
 
-  compare_logs(settings, actions)
-  compare_logs(Settings { ..settings, slack_drop, max_jump }, actions)
+  uncorrected = actions.filter(action => action is not :correct(_))
+  for chosen in [settings, Settings { ..settings, slack_drop, max_jump }] {
+    compare_logs(chosen, actions)
+    compare_logs(chosen, uncorrected)
+  }
 }
 
 fn compare_logs(settings: Settings, actions: [Action]) {
@@ -163,7 +217,10 @@ fn compare_logs(settings: Settings, actions: [Action]) {
       :move(_) => {}
       :read(value) => compare_readings(edit aligner, edit model, F32(value))
       :take_row => _ = compare_row(edit aligner, edit model)
+      :correct(amount) => _ = compare_correction(edit aligner, edit model, amount)
     }
+
+    compare_probe(aligner, model)
   }
 
   aligner.finish()

@@ -2,9 +2,13 @@
 // them all for each reading.
 import depth_aligner { Aligner, Settings, TimedFiling, Timing }
 import random
-import ./model { Model, cable, compare_readings, compare_row, least_offset, start }
+import ./model {
+  Model, cable, compare_correction, compare_probe, compare_readings, compare_row, least_offset,
+  start,
+}
 
-data Sample { time: Int, is_believed: Bool, depth: Int, is_stuck: Bool }
+// `shift` is the sum of the corrections that were made while this was the last believed sample.
+data Sample { time: Int, is_believed: Bool, depth: Int, spell: Int?, shift: Int = 0 }
 data Taken { time: Int, sensor: Int, value: F32 }
 
 data TimedModel {
@@ -16,7 +20,7 @@ data TimedModel {
 }
 
 fn TimedModel.new(settings: Settings, timing: Timing) -> TimedModel {
-  first = Sample { time: timing.start_time, is_believed: true, depth: start, is_stuck: false }
+  first = Sample { time: timing.start_time, is_believed: true, depth: start, spell: none }
   TimedModel { plain: Model.new(settings, start), timing, samples: [first] }
 }
 
@@ -33,7 +37,7 @@ fn TimedModel.move_at(edit self, time: Int, length: Int, tension: Int) {
   @plain.move_to(length, tension)
   judge = @plain.judge
   is_believed = not judge.is_doubted()
-  @samples.push(Sample { time, is_believed, depth: judge.depth(), is_stuck: judge.is_stuck() })
+  @samples.push(Sample { time, is_believed, depth: @plain.depth(), spell: judge.spell() })
   for reading in replace(edit @waiting, []) {
     if @record(reading) is :too_late | :no_depth { @lost += 1 }
   }
@@ -47,25 +51,26 @@ fn TimedModel.record(edit self, reading: Taken) -> TimedFiling {
   }
 
   if @kept_times().all(time => time > reading.time) { return :too_late }
-  (depth, is_stuck) = @place(reading.time) else return :no_depth
-  if @plain.file(reading.sensor, reading.value, depth, is_stuck) is :filed {
+  (depth, spell) = @place(reading.time) else return :no_depth
+  if @plain.file(reading.sensor, reading.value, depth, spell) is :filed {
     :filed
   } else {
     :too_late
   }
 }
 
-fn TimedModel.place(self, time: Int) -> (Int, Bool)? {
+fn TimedModel.place(self, time: Int) -> (Int, Int?)? {
   first = @samples.find_last_where(sample => sample.is_believed and sample.time <= time)
     else panic("too early")
   last =
     @samples.find_where(sample => sample.is_believed and sample.time >= time) else panic("too late")
   (before, after) = (@samples[first], @samples[last])
-  if first == last { return (before.depth, before.is_stuck) }
+  if first == last { return (before.depth, before.spell) }
   if after.time - before.time > @timing.max_gap or last > first + 1 { return none }
-  if before.is_stuck { return (before.depth, true) }
-  weighted = before.depth * (after.time - time) + after.depth * (time - before.time)
-  (weighted.floor_div(after.time - before.time), false)
+  corrected = before.depth + before.shift
+  if before.spell is not none { return (corrected, before.spell) }
+  weighted = corrected * (after.time - time) + after.depth * (time - before.time)
+  (weighted.floor_div(after.time - before.time), none)
 }
 
 fn draw_settings(edit rng: random.Rng, timing: Timing) -> Settings {
@@ -94,6 +99,7 @@ test "a timed log agrees with a plain list of samples and readings" (seed: u64) 
   settings = draw_settings(edit rng, timing)
   var aligner = Aligner.new(settings, start, 0), timed = TimedModel.new(settings, timing)
   var length = start
+  has_corrections = each(false, true)
   for _ in 0..60 {
     time = timed.now() + 1 + rng.below(8)
     length -= rng.below(50) - 15
@@ -111,6 +117,7 @@ test "a timed log agrees with a plain list of samples and readings" (seed: u64) 
     }
 
     for _ in 0..rng.below(10) {
+      if has_corrections and rng.below(8) == 0 { correct_both(edit aligner, edit timed, edit rng) }
       reading = Taken {
         time: time + rng.below(41) - 20,
         sensor: rng.below(settings.offsets.size),
@@ -120,6 +127,7 @@ test "a timed log agrees with a plain list of samples and readings" (seed: u64) 
       compare_timed_reading(edit aligner, edit timed, reading)
     }
 
+    compare_probe(aligner, timed.plain)
     expect aligner.waiting_count() == timed.waiting.size and aligner.lost_count() == timed.lost
   }
 
@@ -127,6 +135,20 @@ test "a timed log agrees with a plain list of samples and readings" (seed: u64) 
   timed.plain.is_finished = true
   while compare_row(edit aligner, edit timed.plain) {}
   expect aligner.waiting_count() == 0 and aligner.lost_count() == timed.lost + timed.waiting.size
+}
+
+fn correct_both(edit aligner: Aligner, edit timed: TimedModel, edit rng: random.Rng) {
+  amount = (rng.below(9) - 4) * (1 + rng.below(2) * rng.below(12))
+  if compare_correction(edit aligner, edit timed.plain, amount) {
+    edit last =
+      timed.samples.last_where(sample => sample.is_believed) else panic("the start is believed")
+    last.shift += amount
+  }
+
+  compare_probe(aligner, timed.plain)
+  if rng.below(4) > 0 {
+    while compare_row(edit aligner, edit timed.plain) {}
+  }
 }
 
 fn compare_timed_reading(edit aligner: Aligner, edit timed: TimedModel, reading: Taken) {
