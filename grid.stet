@@ -23,7 +23,8 @@ pub spec fn Split.is_of(self, distance: Int, step: Step) -> Bool {
 pub fn split(distance: Distance, step: Step) -> Split {
   claim result.is_of(distance, step)
 
-  Split { steps: distance.floor_div(step), rest: distance.floor_mod(step) }
+  steps = distance.floor_div(step)
+  Split { steps, rest: distance - steps * step }
 }
 
 // Splits a depth so that its steps are the number of the nearest row.
