@@ -47,18 +47,11 @@ pub fn Aligner.move_at(edit self, time: Int, length: Int, tension: Int) fails Pr
   moment = Time.of(time) else fail :time_out_of_range
   if moment <= earlier.time { fail :time_not_later }
 
-  follows_doubt = @is_doubted()
+  (departure, follows_doubt) = (@depth(), @is_doubted())
   @follow(now)
   if @is_doubted() { return }
 
-  later = Fix {
-    time: moment,
-    depth: @tracker.depth,
-    correction: @correction,
-    is_stuck: @is_stuck(),
-    follows_doubt,
-  }
-
+  later = Fix { time: moment, departure, depth: @depth(), is_stuck: @is_stuck(), follows_doubt }
   @settle(Leg { earlier, later, max_gap })
   if edit @trail is some(kept) { kept.add(later) }
 }
@@ -182,7 +175,7 @@ fn refill(edit sensors: [Sensor], edit overflow: Overflow, released: Distance) {
 }
 
 fn Timing.trail_from(self, depth: Depth) -> Trail {
-  Trail.new(@kept_samples, @max_gap, Fix { time: @start_time, depth })
+  Trail.new(@kept_samples, @max_gap, Fix { time: @start_time, departure: depth, depth })
 }
 
 // The claims above are written in terms of these definitions.
@@ -224,8 +217,8 @@ spec fn Aligner.has_filed(self, before: Aligner, sensor: Int, reading: F32, spot
 spec fn Aligner.fix_after(self, before: Aligner, time: Time) -> Fix {
   Fix {
     time,
-    depth: @tracker.depth,
-    correction: @correction,
+    departure: before.depth(),
+    depth: @depth(),
     is_stuck: @tracker.grip is not :free,
     follows_doubt: before.screen.verdict is not :believed,
   }

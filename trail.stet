@@ -1,7 +1,7 @@
 // Remembers where the probe was at the latest believed samples, and works out where it was in
 // between.
 
-import ./units { CorrectedDepth, Correction, Depth, Time, second }
+import ./units { CorrectedDepth, Time, second }
 
 pub type KeptSamples = Int where 2 <= it <= 100_000
 pub type Gap = Int where 1 <= it <= 60 * second
@@ -12,15 +12,15 @@ pub data Place { depth: CorrectedDepth, is_stuck: Bool }
 // What a believed sample left.
 pub data Fix {
   time: Time,
-  depth: Depth,
-  // The total of the corrections before the sample, which has to be added to that depth.
-  correction: Correction = 0,
+  // The depth just before it, which is what the one before left plus any corrections since.
+  departure: CorrectedDepth,
+  depth: CorrectedDepth,
   is_stuck: Bool = false,
   // Whether the sample that was reported before it was doubted.
   follows_doubt: Bool = false,
 }
 
-fn Fix.place(self) -> Place { Place { depth: @depth + @correction, is_stuck: @is_stuck } }
+fn Fix.place(self) -> Place { Place { depth: @depth, is_stuck: @is_stuck } }
 
 // The way from one believed sample to the next.
 pub data Leg { earlier: Fix, later: Fix, max_gap: Gap }
@@ -98,12 +98,10 @@ pub fn Leg.place_at(self, time: Time) -> Place? {
   proved require @earlier.time <= time <= @later.time
   claim as_spot(result) == @spot_at(time)
 
-  // But for the corrections, the probe is never put beyond where either sample left it.
+  // The probe is never put beyond where either sample left it, once both are corrected.
   claim if result is some(place) {
-    correction = if time == @earlier.time { @earlier.correction } else { @later.correction }
-    min(@earlier.depth, @later.depth)
-      <= place.depth - correction
-      <= max(@earlier.depth, @later.depth)
+    (place.depth == @earlier.depth and (time == @earlier.time or @earlier.is_stuck))
+      or min(@later.departure, @later.depth) <= place.depth <= max(@later.departure, @later.depth)
   }
 
   // Readings that are taken while it's judged stuck are never spread.
@@ -121,16 +119,16 @@ pub fn Leg.place_at(self, time: Time) -> Place? {
   // Any correction since then has left every sensor in the same row, or it would have been refused.
   if @earlier.is_stuck { return @earlier.place() }
 
-  travel = @later.depth - @earlier.depth
+  travel = @later.depth - @later.departure
   so_far = travel.mul_div(time - @earlier.time, gap, :floor) else never
   proof line_is_weighted_mean(
-    @earlier.depth,
+    @later.departure,
     @later.depth,
     time - @earlier.time,
     @later.time - time,
     so_far,
   )
-  Place { depth: @earlier.depth + so_far + @later.correction, is_stuck: false }
+  Place { depth: @later.departure + so_far, is_stuck: false }
 }
 
 // The claims are written in terms of these definitions, which share nothing with the code.
@@ -143,7 +141,7 @@ pub spec fn as_spot(place: Place?) -> Spot? {
   Spot { depth, is_stuck }
 }
 
-spec fn Fix.spot(self) -> Spot { Spot { depth: @depth + @correction, is_stuck: @is_stuck } }
+spec fn Fix.spot(self) -> Spot { Spot { depth: @depth, is_stuck: @is_stuck } }
 
 // The whole rule for where a reading was taken, if it was on this leg.
 pub spec fn Leg.spot_at(self, time: Int) -> Spot? {
@@ -154,9 +152,7 @@ pub spec fn Leg.spot_at(self, time: Int) -> Spot? {
   if since + until > @max_gap or @later.follows_doubt { return none }
   if @earlier.is_stuck { return @earlier.spot() }
 
-  // Any correction that was made between the samples applies to both.
-  weighted =
-    (@earlier.depth + @later.correction) * until + (@later.depth + @later.correction) * since
+  weighted = @later.departure * until + @later.depth * since
   Spot { depth: weighted.floor_div(since + until), is_stuck: false }
 }
 
@@ -180,9 +176,7 @@ pub spec fn Trail.follows_from(self, before: Trail, fix: Fix) -> Bool {
 }
 
 // The shallowest that the probe was left by either sample, or by the corrections between them.
-pub spec fn Leg.highest(self) -> Int {
-  min(@earlier.depth + @earlier.correction, min(@earlier.depth, @later.depth) + @later.correction)
-}
+pub spec fn Leg.highest(self) -> Int { min(@earlier.depth, min(@later.departure, @later.depth)) }
 
 pub spec fn Trail.stays_below(self, depth: Int) -> Bool {
   every index in 0..@fixes.size { depth <= @leg_to(index).highest() }
