@@ -211,6 +211,7 @@ pub unique type Aligner {
   }
 
   claim every pub method except [next_row] { @next == old @next }
+  claim every pub method except [correct_depth] { @correction == old @correction }
   claim every pub method except [move_at] { identical(@trail, old @trail) }
   claim every pub method except [move_at, record_at, finish] { identical(@queue, old @queue) }
 
@@ -258,6 +259,7 @@ pub fn Aligner.new(settings: Settings, length: Int, tension: Int) -> Aligner fai
 
   claim if succeeds {
     result.depth() == length
+      and result.correction == 0
       and result.highest == length
       and not result.has_row()
       and not result.is_finished
@@ -369,8 +371,9 @@ fn Aligner.follow(edit self, now: Winch) {
   if @screen.is_doubted() { return }
 
   @tracker.update(now, @screen.believed_depth)
-  @position = locate(@depth(), @step)
-  @highest = min(@highest, @depth())
+  depth = @tracker.depth + @correction
+  @position = locate(depth, @step)
+  @highest = min(@highest, depth)
 
   // A sample that clears no row needs no division here.
   edge = @highest - @lowest_offset + @reversal_margin
@@ -380,22 +383,50 @@ fn Aligner.follow(edit self, now: Winch) {
 // Adds this much to the probe's depth from now on, so a positive amount is deeper. Call next_row
 // after this until it returns none, as after a move.
 pub fn Aligner.correct_depth(edit self, amount: Int) fails Problem {
+  claim succeeds
+    == (not old @is_finished
+      and (old @correction + amount).abs() <= 100_000_000
+      and not (old self).is_pinned_against(amount))
+  claim if fails or amount == 0 { identical(self, old self) }
+  claim if succeeds {
+    @correction == old @correction + amount and @depth() == (old self).depth() + amount
+  }
+
+  claim @highest == min(old @highest, @depth())
+
+  // No reading is moved, and nothing that samples are judged by is touched.
+  claim identical(self, Aligner {
+    ..old self,
+    correction: @correction,
+    position: @position,
+    highest: @highest,
+    held: @held,
+  })
+
+  // A reading from any time in this spell would go to the same row.
+  claim if @is_stuck() and @trail is not none {
+    every sensor in 0..@sensors.size { @row_of(sensor) == (old self).row_of(sensor) }
+  }
+
   if @is_finished { fail :finished }
   total = Correction.of(i128(@correction) + amount) else fail :correction_out_of_range
-  if @would_spread_stuck_readings(total) { fail :probe_stuck }
+  depth = @tracker.depth + total
+  if @would_spread_stuck_readings(depth) { fail :probe_stuck }
 
   @correction = total
-  @position = locate(@depth(), @step)
-  @highest = min(@highest, @depth())
+  @position = locate(depth, @step)
+  @highest = min(@highest, depth)
   @held = row_at(@highest - @lowest_offset + @reversal_margin, @step)
 }
 
 // The readings that a sensor takes while the probe is judged stuck have to share a row, so it can't
 // leave one that has any. With timing, such a reading may always be yet to arrive.
-fn Aligner.would_spread_stuck_readings(self, total: Correction) -> Bool {
+fn Aligner.would_spread_stuck_readings(self, depth: CorrectedDepth) -> Bool {
+  claim result == @is_pinned_against(depth - @depth())
+
   @is_stuck() and @sensors.any(sensor => {
     row = row_at(@depth() - sensor.offset, @step)
-    row != row_at(@tracker.depth + total - sensor.offset, @step)
+    row != row_at(depth - sensor.offset, @step)
       and (@trail is not none or sensor.ring.has_stuck_reading(@next - row))
   })
 }
@@ -537,11 +568,16 @@ spec fn Settings.cells_needed(self, lowest_offset: Int) -> Int {
   @offsets.sum(offset => (offset - lowest_offset + @reversal_margin).ceil_div(@step) + 1)
 }
 
-// Whether the depth is this length of cable, plus its stretch under this tension.
+// Whether the depth is this length of cable, plus its stretch under this tension and the
+// corrections.
 spec fn Aligner.has_depth_of(self, length: Int, tension: Int) -> Bool {
   is_in_range(length, tension)
-    and @tracker.depth == @tracker.cable.true_depth(@tracker.start, Winch { length, tension })
-    and @tracker.cable.puts_probe_at(@tracker.depth, @tracker.start, Winch { length, tension })
+    and @depth()
+      == @tracker.cable.true_depth(@tracker.start, Winch { length, tension }) + @correction
+    and @tracker.cable.puts_probe_at(@depth() - @correction, @tracker.start, Winch {
+      length,
+      tension,
+    })
 }
 
 // Whether the probe is judged stuck or free as the rule says, after this move.
@@ -569,6 +605,15 @@ internal spec fn Aligner.cell(self, sensor: Int, row: Int) -> Cell {
 
   if @next - row < @sensors[sensor].ring.size() { return @sensors[sensor].ring.at(@next - row) }
   @overflow.get((sensor, row)) else Cell {}
+}
+
+// Whether the probe is stuck, and moving it this far would take a sensor off a row that has a stuck
+// reading, or may be given a timed one.
+spec fn Aligner.is_pinned_against(self, amount: Int) -> Bool {
+  @is_stuck() and any index, sensor in @sensors {
+    nearest_row(@depth() + amount - sensor.offset, @step) != @row_of(index)
+      and (@trail is not none or @cell(index, @row_of(index)).was_stuck)
+  }
 }
 
 // Whether every sensor has been more than the margin above the row's upper edge.
@@ -599,6 +644,7 @@ internal spec fn Aligner.has_log_of(self, other: Aligner) -> Bool {
     and @lowest_offset == other.lowest_offset
     and @highest_offset == other.highest_offset
     and identical(@tracker, other.tracker)
+    and @correction == other.correction
     and @highest == other.highest
     and @next == other.next
     and @is_finished == other.is_finished

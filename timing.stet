@@ -127,7 +127,9 @@ fn Aligner.settle(edit self, leg: Leg) {
     invariant @has_counted(old self, leg, done)
 
     reading = @queue.pop_until(leg.later.time) else break
+    spec sooner = self
     if @file(reading.sensor, reading.value, leg.place_at(reading.time)) is not :filed { @lost += 1 }
+    proof one_more_counts(self, sooner, old self, leg, done, reading)
     spec done = done + [reading]
   }
 
@@ -306,6 +308,7 @@ internal spec fn Aligner.has_course_of(self, other: Aligner) -> Bool {
     and @highest_offset == other.highest_offset
     and identical(@screen, other.screen)
     and identical(@tracker, other.tracker)
+    and @correction == other.correction
     and @highest == other.highest
     and @held == other.held
     and @next == other.next
@@ -357,6 +360,31 @@ proof fn overflow_needs_due_rows(aligner: Aligner) {
   }
 
   claim aligner.has_row() or aligner.overflow.is_empty()
+}
+
+proof fn one_more_counts(
+  after: Aligner,
+  sooner: Aligner,
+  before: Aligner,
+  leg: Leg,
+  done: [Reading],
+  reading: Reading,
+) {
+  require after.sensors.size == before.sensors.size
+  require sooner.has_counted(before, leg, done)
+  require every sensor in 0..after.sensors.size {
+    every row: Int {
+      has_gained(
+        after.cell(sensor, row),
+        sooner.cell(sensor, row),
+        Int(before.files(leg, reading, sensor, row, false)),
+        Int(before.files(leg, reading, sensor, row, true)),
+      )
+    }
+  }
+
+  require after.lost == sooner.lost + Int(before.loses(leg, reading))
+  claim after.has_counted(before, leg, done + [reading])
 }
 
 proof fn later_readings_add_nothing(after: Aligner, before: Aligner, leg: Leg, done: [Reading]) {
