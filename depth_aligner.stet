@@ -215,11 +215,13 @@ pub unique type Aligner {
   claim every pub method except [move_at] { identical(@trail, old @trail) }
   claim every pub method except [move_at, record_at, finish] { identical(@queue, old @queue) }
 
-  // A row keeps its readings until it's released.
+  // A row keeps its readings and its mark until it's released.
   claim every pub method {
     every sensor in 0..min(@sensors.size, old @sensors.size) {
       every row: Int {
-        row > @next or @cell(sensor, row).count >= (old self).cell(sensor, row).count
+        row > @next
+          or (@cell(sensor, row).count >= (old self).cell(sensor, row).count
+            and (@cell(sensor, row).was_stuck or not (old self).cell(sensor, row).was_stuck))
       }
     }
   }
@@ -383,6 +385,7 @@ fn Aligner.follow(edit self, now: Winch) {
 // Adds this much to the probe's depth from now on, so a positive amount is deeper. Call next_row
 // after this until it returns none, as after a move.
 pub fn Aligner.correct_depth(edit self, amount: Int) fails Problem {
+  claim never allocates
   claim succeeds
     == (not old @is_finished
       and (old @correction + amount).abs() <= 100_000_000
@@ -609,7 +612,7 @@ internal spec fn Aligner.cell(self, sensor: Int, row: Int) -> Cell {
 
 // Whether the probe is stuck, and moving it this far would take a sensor off a row that has a stuck
 // reading, or may be given a timed one.
-spec fn Aligner.is_pinned_against(self, amount: Int) -> Bool {
+internal spec fn Aligner.is_pinned_against(self, amount: Int) -> Bool {
   @is_stuck() and any index, sensor in @sensors {
     nearest_row(@depth() + amount - sensor.offset, @step) != @row_of(index)
       and (@trail is not none or @cell(index, @row_of(index)).was_stuck)
@@ -617,7 +620,7 @@ spec fn Aligner.is_pinned_against(self, amount: Int) -> Bool {
 }
 
 // Whether every sensor has been more than the margin above the row's upper edge.
-spec fn Aligner.is_cleared(self, row: Int) -> Bool {
+internal spec fn Aligner.is_cleared(self, row: Int) -> Bool {
   every sensor in @sensors {
     2 * (row * @step - (@highest - sensor.offset) - @reversal_margin) > @step
   }
@@ -628,7 +631,7 @@ internal spec fn Aligner.is_reached(self, row: Int) -> Bool {
   any sensor in @sensors { 2 * (@highest - sensor.offset - row * @step) < @step }
 }
 
-spec fn Aligner.has_setup_of(self, other: Aligner) -> Bool {
+internal spec fn Aligner.has_setup_of(self, other: Aligner) -> Bool {
   @step == other.step
     and @reversal_margin == other.reversal_margin
     and @tracker.cable == other.tracker.cable

@@ -2,6 +2,7 @@
 // can't import it.
 import ./depth_aligner { Aligner, Settings, Value }
 import ./motion { Cable, Rise, Spell, Tracker, Winch }
+import ./trail { Leg, Spot }
 import ./units { Depth }
 
 pub type Call =
@@ -9,6 +10,7 @@ pub type Call =
   | record(Int, F32)
   | move_at(Int, Int, Int)
   | record_at(Int, Int, F32)
+  | correct_depth(Int)
   | next_row
   | finish
 
@@ -24,6 +26,7 @@ fn make_call(edit aligner: Aligner, call: Call, edit values: [Value]) -> Int? {
     :record_at(time, sensor, reading) => _ = aligner.record_at(time, sensor, reading) catch _ {
       return none
     }
+    :correct_depth(amount) => aligner.correct_depth(amount) catch _ {}
     :next_row => return aligner.next_row(edit values)
     :finish => aligner.finish()
   }
@@ -106,12 +109,13 @@ spec fn keeps_readings(aligner: Aligner, before: Aligner, sensor: Size, depths: 
     }
 }
 
-// For as long as the probe is judged stuck, all of a sensor's untimed readings go to the row where
-// it was. A timed one goes by whether the probe was stuck when it was taken, as Leg.place_at
-// claims.
+// For as long as the probe is judged stuck and isn't corrected, all of a sensor's untimed readings
+// go to the row where it was. A timed one goes by whether the probe was stuck when it was taken, as
+// Leg.place_at claims.
 pub fn while_stuck(edit aligner: Aligner, calls: [Call], sensor: Size, row: Int) {
   require sensor < aligner.sensor_count()
   proved require aligner.waiting_count() == 0 and has_no_timed_readings(calls)
+  proved require every call in calls { call is not :correct_depth(_) }
   claim if row <= aligner.next and row != (old aligner).row_of(sensor) {
     identical(aligner.cell(sensor, row), (old aligner).cell(sensor, row))
   }
@@ -127,6 +131,69 @@ pub fn while_stuck(edit aligner: Aligner, calls: [Call], sensor: Size, row: Int)
     _ = make_call(edit aligner, call, edit values)
     if not aligner.is_stuck() { return }
   }
+}
+
+// Whatever corrections are tried, those readings still share a row. Returns the probe's depth for
+// each that was filed before it was free.
+pub fn depths_while_stuck(edit aligner: Aligner, calls: [Call], sensor: Size) -> List<Int> {
+  require sensor < aligner.sensor_count()
+  claim every depth in result {
+    row_from_depth(old aligner, sensor, depth) == row_from_depth(old aligner, sensor, result[0])
+  }
+
+  var depths = List<Int>()
+  for call in calls {
+    invariant aligner.has_setup_of(old aligner)
+    invariant every depth in depths {
+      row_from_depth(old aligner, sensor, depth) == aligner.row_of(sensor)
+    }
+
+    invariant depths.is_empty() or is_pinned(aligner, sensor)
+
+    if files_reading(edit aligner, call, sensor) { depths.push(aligner.depth()) }
+    if not aligner.is_stuck() { break }
+  }
+
+  depths
+}
+
+// Makes the call, and returns whether it filed an untimed reading for this sensor.
+fn files_reading(edit aligner: Aligner, call: Call, sensor: Size) -> Bool {
+  require sensor < aligner.sensor_count()
+  spec was_pinned = is_pinned(old aligner, sensor)
+  claim aligner.has_setup_of(old aligner)
+  claim if result or (was_pinned and aligner.is_stuck()) {
+    aligner.row_of(sensor) == (old aligner).row_of(sensor)
+  } by {
+    cases call
+  }
+
+  claim if (result or was_pinned) and aligner.is_stuck() { is_pinned(aligner, sensor) } by {
+    cases call
+  }
+
+  if call is :record(index, reading) and index == sensor {
+    filing = aligner.record(sensor, reading) catch _ { return false }
+    return filing is :filed
+  }
+
+  _ = row_from(edit aligner, call)
+  false
+}
+
+spec fn row_from_depth(aligner: Aligner, sensor: Size, depth: Int) -> Int {
+  require sensor < aligner.sensor_count()
+
+  aligner.row_for(sensor, Spot { depth, is_stuck: true })
+}
+
+spec fn is_pinned(aligner: Aligner, sensor: Size) -> Bool {
+  require sensor < aligner.sensor_count()
+
+  aligner.is_stuck()
+    and (aligner.is_finished
+      or (aligner.cell(sensor, aligner.row_of(sensor)).was_stuck
+        and not aligner.is_cleared(aligner.row_of(sensor))))
 }
 
 spec fn has_no_timed_readings(calls: [Call]) -> Bool {
@@ -168,9 +235,40 @@ fn call_both(edit aligner: Aligner, edit plain: Aligner, call: Call) -> (Row?, R
   claim aligner.has_log_of(plain) by { cases call }
   claim believes_all(plain) and identical(result.0, result.1)
 
-  row = row_from(edit aligner, call)
-  is_left_out = aligner.is_doubted() and call is :move_to(_, _) | :move_at(_, _, _) | :record(_, _)
-  (row, if is_left_out { none } else { row_from(edit plain, call) })
+  // The proof is too long unless these two kinds of call have their own.
+  match call {
+    :move_at(time, length, tension) => sample_both(edit aligner, edit plain, time, length, tension)
+    :correct_depth(amount) => correct_both(edit aligner, edit plain, amount)
+    else => {
+      row = row_from(edit aligner, call)
+      is_left_out = aligner.is_doubted() and call is :move_to(_, _) | :record(_, _)
+      return (row, if is_left_out { none } else { row_from(edit plain, call) })
+    }
+  }
+
+  (none, none)
+}
+
+fn sample_both(edit aligner: Aligner, edit plain: Aligner, time: Int, length: Int, tension: Int) {
+  proved require aligner.has_log_of(plain) and believes_all(plain)
+  claim aligner.has_log_of(plain) and believes_all(plain)
+
+  aligner.move_at(time, length, tension) catch _ {}
+  if aligner.is_doubted() { return }
+  plain.move_at(time, length, tension) catch _ {}
+  prove aligner.trail?.latest().time == plain.trail?.latest().time
+  prove identical(aligner.tracker, plain.tracker)
+  prove aligner.waiting_count() == 0
+  prove plain.waiting_count() == 0
+}
+
+fn correct_both(edit aligner: Aligner, edit plain: Aligner, amount: Int) {
+  proved require aligner.has_log_of(plain)
+  claim aligner.has_log_of(plain) and identical(plain.screen, old plain.screen)
+
+  prove aligner.is_pinned_against(amount) == plain.is_pinned_against(amount)
+  aligner.correct_depth(amount) catch _ {}
+  plain.correct_depth(amount) catch _ {}
 }
 
 fn row_from(edit aligner: Aligner, call: Call) -> Row? {
@@ -191,6 +289,76 @@ pub fn with_and_without_time(edit timed: Aligner, edit plain: Aligner, time: Int
 
   timed.move_at(time, sample.length, sample.tension)
   plain.move_to(sample.length, sample.tension)
+}
+
+// A correction never changes which samples are doubted, or when the probe is judged stuck. The
+// second log is given the same calls, but for the corrections.
+pub fn with_and_without_corrections(edit aligner: Aligner, edit plain: Aligner, calls: [Call]) {
+  proved require judge_alike(aligner, plain)
+  claim aligner.is_doubted() == plain.is_doubted() and aligner.is_stuck() == plain.is_stuck()
+  claim aligner.depth() - aligner.correction == plain.depth() - old plain.correction
+
+  for call in calls {
+    invariant judge_alike(aligner, plain) and plain.correction == old plain.correction
+
+    judge_both(edit aligner, edit plain, call)
+  }
+}
+
+fn judge_both(edit aligner: Aligner, edit plain: Aligner, call: Call) {
+  proved require judge_alike(aligner, plain)
+  claim judge_alike(aligner, plain) by { cases call }
+  claim plain.correction == old plain.correction
+
+  if call is :move_at(time, length, tension) {
+    return judge_both_at(edit aligner, edit plain, time, length, tension)
+  }
+
+  _ = row_from(edit aligner, call)
+  if call is not :correct_depth(_) { _ = row_from(edit plain, call) }
+}
+
+fn judge_both_at(edit aligner: Aligner, edit plain: Aligner, time: Int, length: Int, tension: Int) {
+  proved require judge_alike(aligner, plain)
+  claim judge_alike(aligner, plain) and plain.correction == old plain.correction
+
+  aligner.move_at(time, length, tension) catch _ {}
+  plain.move_at(time, length, tension) catch _ {}
+  prove identical(aligner.screen, plain.screen)
+  prove identical(aligner.tracker, plain.tracker)
+}
+
+spec fn judge_alike(one: Aligner, other: Aligner) -> Bool {
+  identical(one.screen, other.screen)
+    and identical(one.tracker, other.tracker)
+    and one.is_finished == other.is_finished
+    and one.trail?.latest().time == other.trail?.latest().time
+}
+
+// The line from one believed sample to the next starts at the first one's depth, plus just the
+// corrections that came between them. Returns that leg, if this sample and a later one are
+// believed.
+pub fn leg_from(edit aligner: Aligner, time: Int, sample: Winch, calls: [Call]) -> Leg? {
+  claim if succeeds and result is some(leg) {
+    leg.earlier.time == time
+      and leg.later.departure == leg.earlier.depth + aligner.correction - old aligner.correction
+      and leg.later.depth == aligner.depth()
+  }
+
+  aligner.move_at(time, sample.length, sample.tension)
+  if aligner.is_doubted() { return none }
+  earlier = try aligner.trail?.latest()
+  for call in calls {
+    invariant aligner.trail?.latest() == earlier
+    invariant aligner.depth() == earlier.depth + aligner.correction - old aligner.correction
+
+    _ = row_from(edit aligner, call)
+    if aligner.trail is some(kept) and kept.latest().time > time {
+      return Leg { earlier, later: kept.latest(), max_gap: kept.max_gap }
+    }
+  }
+
+  none
 }
 
 // Exactly which samples are doubted. These come after the start or a believed sample, and it

@@ -97,3 +97,31 @@ test "a reading that waited comes out when the log is finished" {
   calls: List<Call> = [:record_at(5, 0, 7.0), :move_at(10, moved.length, moved.tension)]
   expect depths_with_values(edit aligner, 0, calls) == [5_000 * metre - 500 * millimetre]
 }
+
+test "a stuck probe's readings share a row through corrections" {
+  var aligner = started()
+  pulled = sample(300, 300)
+  var calls: List<Call> = [:move_to(pulled.length, pulled.tension)]
+  for amount in [200, 10, 200] {
+    calls += [:correct_depth(amount * millimetre), :record(1, 7.0)]
+  }
+
+  expect depths_while_stuck(edit aligner, calls, 1)
+    == [5_000_200 * millimetre, 5_000_210 * millimetre, 5_000_210 * millimetre]
+}
+
+test "a corrected log and a plain one are judged alike" {
+  settings = Settings { ..usual, max_jump: metre }
+  var aligner = started(settings), plain = started(settings)
+  pulled = sample(300, 300)
+  calls: List<Call> = [:correct_depth(-5 * metre), :move_to(pulled.length, pulled.tension)]
+  with_and_without_corrections(edit aligner, edit plain, calls)
+  expect aligner.is_stuck() and aligner.depth() == plain.depth() - 5 * metre
+}
+
+test "a leg starts where the corrections left the probe" {
+  var aligner = started(Settings { ..usual, timing })
+  moved = sample(200, 0)
+  calls: List<Call> = [:correct_depth(-metre), :move_at(10, moved.length, moved.tension)]
+  expect leg_from(edit aligner, 5, sample(100, 0), calls)?.later.departure == 4_998_900 * millimetre
+}

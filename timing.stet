@@ -21,6 +21,7 @@ pub fn Aligner.move_at(edit self, time: Int, length: Int, tension: Int) fails Pr
   claim @is_finished == old @is_finished and @highest == min(old @highest, @depth())
   claim if @is_stuck() { @depth() == (old self).depth() }
   claim if @is_doubted() { identical(self, Aligner { ..old self, screen: @screen }) }
+  claim if succeeds { @has_screen_after(old self, length, tension) }
   claim if succeeds and not @is_doubted() and not @is_stuck() { @has_depth_of(length, tension) }
   claim if succeeds and not @is_doubted() {
     @has_grip_after(old self, length, tension) and @measures_jumps_from(length, tension)
@@ -30,6 +31,13 @@ pub fn Aligner.move_at(edit self, time: Int, length: Int, tension: Int) fails Pr
     old @trail is some(before)
       and @trail is some(kept)
       and kept.follows_from(before, @fix_after(old self, time))
+      and kept.latest().time == time
+  }
+
+  claim if (old self).waiting_count() == 0 {
+    @waiting_count() == 0 and every sensor in 0..@sensors.size {
+      every row: Int { identical(@cell(sensor, row), (old self).cell(sensor, row)) }
+    }
   }
 
   claim if succeeds and not @is_doubted() and old @trail is some(before) {
@@ -213,6 +221,14 @@ spec fn Aligner.has_filed(self, before: Aligner, sensor: Int, reading: F32, spot
       }
     }
   }
+}
+
+// Whether the sample was judged by the screen alone.
+spec fn Aligner.has_screen_after(self, before: Aligner, length: Int, tension: Int) -> Bool {
+  if not is_in_range(length, tension) { return false }
+  var screen = before.screen
+  screen.update(before.tracker.cable, before.tracker.start, Winch { length, tension })
+  identical(@screen, screen)
 }
 
 // What a sample at this time has left, if it was believed.
