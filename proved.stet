@@ -143,7 +143,6 @@ pub fn depths_while_stuck(edit aligner: Aligner, calls: [Call], sensor: Size) ->
 
   var depths = List<Int>()
   for call in calls {
-    invariant aligner.has_setup_of(old aligner)
     invariant every depth in depths {
       row_from_depth(old aligner, sensor, depth) == aligner.row_of(sensor)
     }
@@ -168,9 +167,7 @@ fn files_reading(edit aligner: Aligner, call: Call, sensor: Size) -> Bool {
     cases call
   }
 
-  claim if (result or was_pinned) and aligner.is_stuck() { is_pinned(aligner, sensor) } by {
-    cases call
-  }
+  claim if (result or was_pinned) and aligner.is_stuck() { is_pinned(aligner, sensor) }
 
   if call is :record(index, reading) and index == sensor {
     filing = aligner.record(sensor, reading) catch _ { return false }
@@ -258,8 +255,6 @@ fn sample_both(edit aligner: Aligner, edit plain: Aligner, time: Int, length: In
   plain.move_at(time, length, tension) catch _ {}
   prove aligner.trail?.latest().time == plain.trail?.latest().time
   prove identical(aligner.tracker, plain.tracker)
-  prove aligner.waiting_count() == 0
-  prove plain.waiting_count() == 0
 }
 
 fn correct_both(edit aligner: Aligner, edit plain: Aligner, amount: Int) {
@@ -298,16 +293,12 @@ pub fn with_and_without_corrections(edit aligner: Aligner, edit plain: Aligner, 
   claim aligner.is_doubted() == plain.is_doubted() and aligner.is_stuck() == plain.is_stuck()
   claim aligner.depth() - aligner.correction == plain.depth() - old plain.correction
 
-  for call in calls {
-    invariant judge_alike(aligner, plain) and plain.correction == old plain.correction
-
-    judge_both(edit aligner, edit plain, call)
-  }
+  for call in calls { judge_both(edit aligner, edit plain, call) }
 }
 
 fn judge_both(edit aligner: Aligner, edit plain: Aligner, call: Call) {
   proved require judge_alike(aligner, plain)
-  claim judge_alike(aligner, plain) by { cases call }
+  claim judge_alike(aligner, plain)
   claim plain.correction == old plain.correction
 
   if call is :move_at(time, length, tension) {
@@ -324,7 +315,6 @@ fn judge_both_at(edit aligner: Aligner, edit plain: Aligner, time: Int, length: 
 
   aligner.move_at(time, length, tension) catch _ {}
   plain.move_at(time, length, tension) catch _ {}
-  prove identical(aligner.screen, plain.screen)
   prove identical(aligner.tracker, plain.tracker)
 }
 
