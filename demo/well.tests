@@ -154,3 +154,34 @@ test "a sticking rise above twice the drag tells a snag from a pick-up" (seed: u
   expect_measured_in_place(run.rows)
   expect run.rows.filter(row => row.values[0] is :stuck(_)).map(row => row.depth) == [snag.depth]
 }
+
+test "correcting by a marker's known depth less its logged depth puts the next one in place" {
+  data_sheet = Cable { ..cable, weight: each(3_600, 4_400) }
+  settings = Settings {
+    offsets: [2 * metre],
+    step,
+    reversal_margin: metre,
+    cable: data_sheet,
+    sticking_rise: 200,
+  }
+
+  collars = [1_500 * metre, 1_488 * metre]
+  var well = Well.new(bottom, none), errors = List<Int>()
+  var aligner = Aligner.new(settings, well.length, well.tension()), values = aligner.blank_row()
+  while well.length > 1_480 * metre {
+    well.wind_in(step)
+    aligner.move_to(well.length, well.tension())
+    while aligner.next_row(edit values) is some(depth) {
+      if values[0] is :measured(mean) and mean > 0.0 {
+        error = collars[errors.size] - depth
+        aligner.correct_depth(error)
+        errors.push(error)
+      }
+    }
+
+    is_at_collar = collars.has(well.probe_depth - 2 * metre)
+    expect aligner.record(0, if is_at_collar { 1.0 } else { 0.0 }) == :filed
+  }
+
+  expect errors.map(error => error.abs()) == [150 * millimetre, 0]
+}

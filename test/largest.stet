@@ -28,12 +28,12 @@ fn is_refused(upper_offset: Int) -> Bool {
 }
 
 // Takes the rows that are ready, and returns the depth that the next one should have.
-fn check_rows(edit aligner: Aligner, first: Int) -> Int {
+fn check_rows(edit aligner: Aligner, first: Int, shift: Int) -> Int {
   var expected = first, values = aligner.blank_row()
   while aligner.next_row(edit values) is some(depth) {
     if depth != expected { panic("the row at {expected} didn't come next") }
     for sensor, offset in [0, height] {
-      was_visited = 0 <= depth + offset <= bottom
+      was_visited = 0 <= depth + offset - shift <= bottom
       if values[sensor] != if was_visited { :measured(F32(depth / step)) } else { :missing } {
         panic("sensor {sensor} has the wrong value at {depth}")
       }
@@ -49,6 +49,7 @@ fn main() {
   if not is_refused(height + 1) { panic("one cell too many wasn't refused") }
   log_well(settings(height), has_faults: false)
   log_well(Settings { ..settings(height), slack_drop: 500_000, max_jump: step }, has_faults: true)
+  log_well(settings(height), has_faults: false, shift: -100 * metre)
 }
 
 // A jump to the far end of the well, and then the slackest cable that there can be.
@@ -60,20 +61,27 @@ fn report_faults(edit aligner: Aligner, length: Int) {
   }
 }
 
-fn log_well(chosen: Settings, has_faults: Bool) {
+// With a shift, the total of the corrections swings from that to its opposite and back at each
+// sample.
+fn log_well(chosen: Settings, has_faults: Bool, shift: Int = 0) {
   var aligner = Aligner.new(chosen, bottom, tension), next = bottom + step
+  aligner.correct_depth(shift)
   for wound_in in 0..=bottom by step {
     length = bottom - wound_in
     if has_faults { report_faults(edit aligner, length) }
+    if shift != 0 { aligner.correct_depth(-2 * shift) }
     aligner.move_to(length, tension)
-    next = check_rows(edit aligner, next)
+    if shift != 0 { aligner.correct_depth(2 * shift) }
+    next = check_rows(edit aligner, next, shift)
     for sensor, offset in [0, height] {
-      if aligner.record(sensor, F32((length - offset) / step)) is :too_late {
+      if aligner.record(sensor, F32((length + shift - offset) / step)) is :too_late {
         panic("a reading was lost at {length}")
       }
     }
   }
 
   aligner.finish()
-  if check_rows(edit aligner, next) != -height - step { panic("the log ended at the wrong row") }
+  if check_rows(edit aligner, next, shift) != shift - height - step {
+    panic("the log ended at the wrong row")
+  }
 }

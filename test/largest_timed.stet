@@ -43,11 +43,11 @@ fn read_all(edit aligner: Aligner, expected: fn(Int) -> TimedFiling) {
   }
 }
 
-fn check_rows(edit aligner: Aligner, first_filed: Int) {
+fn check_rows(edit aligner: Aligner, first_filed: Int, shift: Int = 0) {
   aligner.finish()
   var values = aligner.blank_row(), risen = 0
   while aligner.next_row(edit values) is some(depth) {
-    risen = (bottom - depth) / step
+    risen = (bottom + shift - depth) / step
     if values[0] != if risen >= first_filed { :measured(F32(risen)) } else { :missing } {
       panic("the row at {depth} has the wrong value")
     }
@@ -57,12 +57,13 @@ fn check_rows(edit aligner: Aligner, first_filed: Int) {
   if aligner.lost_count() != 0 { panic("a reading was lost") }
 }
 
-fn log_readings_first() {
+fn log_readings_first(shift: Int) {
   var aligner = started(reversal_margin: 0)
   read_all(edit aligner, _ => :waiting)
   if aligner.record_at(start_time + 1, 0, 0.0) is not :no_room { panic("one too many waited") }
+  aligner.correct_depth(shift)
   wind_in(edit aligner)
-  check_rows(edit aligner, first_filed: 1)
+  check_rows(edit aligner, first_filed: 1, shift: shift)
 }
 
 // The start is the one sample that's no longer kept.
@@ -75,6 +76,7 @@ fn log_samples_first() {
 }
 
 fn main() {
-  log_readings_first()
+  log_readings_first(shift: 0)
+  log_readings_first(shift: -100 * metre)
   log_samples_first()
 }
