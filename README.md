@@ -1,6 +1,6 @@
 # depth_aligner
 
-A Stet package that lines up the readings of a well probe's sensors by true depth. The sensors pass each layer of rock at different times as the probe is pulled up. You give it their readings and the cable's length and tension, and it gives you one row for each step of depth, deepest first. It allows for changes of speed, short reversals, cable stretch and sticking, and can set aside false samples and a slack cable. Given times, it places each reading by when it was taken.
+A Stet package that lines up the readings of a well probe's sensors by true depth. The sensors pass each layer of rock at different times as the probe is pulled up. You give it their readings and the cable's length and tension, and it gives you one row for each step of depth, deepest first. It allows for changes of speed, short reversals, cable stretch and sticking, and can set aside false samples and a slack cable. Given times, it places each reading by when it was taken. Its depth can be corrected in mid-log at a known marker.
 
 ## Using it
 Add it with `stet add PATH/TO/THIS/FOLDER wells/depth_aligner`. Lengths are in micrometres, and tension is in newtons.
@@ -38,8 +38,9 @@ fn main() {
 |-|-|
 | `Aligner.new(settings, length, tension)` | Starts a log, taking this length of cable as the true depth. Give the tension of a probe that's moving freely. |
 | `move_to(length, tension)` | Reports the cable that's now in the well. |
-| `next_row(edit values)` | Releases a row and returns its depth, or returns none. Call it until then after each move, or `record` fails with `:rows_waiting`. |
+| `next_row(edit values)` | Releases a row and returns its depth, or returns none. Call it until then after each move or correction, or `record` fails with `:rows_waiting`. |
 | `record(sensor, reading)` | Files a reading where that sensor is now, and returns `:filed`. It files nothing and returns `:no_depth` if the latest sample was doubted, or else `:too_late` if that row has gone. Each sensor can be read at its own rate. |
+| `correct_depth(amount)` | Adds this much to the probe's depth from now on. Positive is deeper. |
 | `finish()` | Ends the log, so that `next_row` releases the rows that are left. |
 | `depth()`, `is_stuck()` | Say where the probe is judged to be, and whether it's judged stuck. |
 | `is_doubted()` | Says whether the latest sample was doubted. |
@@ -152,6 +153,35 @@ Timing has limits.
 - **`reversal_margin` has to cover the probe's travel during a reading's delay,** on top of any reversal, since rows don't wait for readings. At 0.5 m/s, half a second's delay needs 250 mm more.
 - **A false time far in the future is believed.** After a believed sample with one, the readings that were waiting are lost, and every true sample fails with `:time_not_later`. A reading with one takes up room until `finish`. So check times against your own clock first.
 
+## Correcting the depth at a marker
+The depth drifts over a long log. With the cable's weight a tenth off, values in a 3 km well are misplaced by up to 18 cm. When a marker whose depth you know shows up in the rows, such as a casing collar, **the correction is its known depth minus the depth of its row.**
+
+| Known depth | Its row | The log is | Correction |
+|-|-|-|-|
+| 1,500 m | 1,500.15 m | Too deep | `-150 * millimetre` |
+| 1,500 m | 1,499.85 m | Too shallow | `150 * millimetre` |
+
+```stet
+aligner.correct_depth(known_depth - row_depth)
+while aligner.next_row(edit values) is some(depth) { Console.print("{depth} {values}") }
+```
+
+A row's depth already allows for the sensor's offset, and for the corrections that were made before the sensor passed the marker. If you've made any since, subtract them too.
+
+Corrections add up, and `depth()` includes their total at once. Rows fall due as if the probe had moved there, and stay at whole multiples of the step. Readings that are already filed stay where they are, so a shallower correction skips rows, and a deeper one goes back over some and adds to their means. **Go on reporting the winch's own length.** Stretch, doubt and sticking are all still worked out from that.
+
+With timing, a correction needs no time. A reading that was taken between the last believed sample and the next is placed as if both had been corrected. One from that last sample's own time, or before, isn't moved, however late it arrives.
+
+A correction that's refused changes nothing, and fails with the first of these that applies.
+
+| Failure | When |
+|-|-|
+| `:finished` | The log is finished. |
+| `:correction_out_of_range` | The total would be beyond 100 m either way. |
+| `:probe_stuck` | The probe is judged stuck, and a sensor would leave a row where it has a reading marked stuck, which would spread those readings across depths. With timing, no sensor may leave its row then, since such a reading may be yet to arrive. Try again once `is_stuck()` is false. |
+
+**`reversal_margin` has to cover a deeper correction,** as it does a reversal, or readings are `:too_late` until their sensor is back among the open rows. With timing, it also has to cover a shallower one, which counts as travel during a reading's delay. Undoing a correction doesn't bring back the rows that it released, so check its sign.
+
 ## Limits, memory and speed
 Lengths go up to 50 km and tension to ±500 kN, which keeps the arithmetic within 64 bits. A call fails, and changes nothing, if a length or a tension is outside that or a reading isn't finite. The settings have ranged types, so check one that comes from outside with, say, `Length.of(n)`.
 
@@ -162,7 +192,7 @@ bench/main.stet logs 10 km with 32 sensors on a 31 m probe, which is 320 million
 bench/timed.stet logs the same readings with timing, at 20 for each sensor between samples. That took 14 to 17 seconds (about 50 ns a reading) when nearly all of them waited, and 12 to 15 when they came half a second late, on a machine where bench/main.stet took 1.2. It used 3.7 MB, for a 100 m well or a 50 km one.
 
 ## What's proved
-These hold for every probe and any series of calls. "Depth" here is the depth that the aligner has worked out, and "stretch" is what the `Cable` that you gave says.
+These hold for every probe and any series of calls. "Depth" here is the depth that the aligner has worked out, with any corrections, and "stretch" is what the `Cable` that you gave says.
 
 **Rows and readings**
 - Rows come out deepest first, one step apart, with none repeated or left out.
@@ -174,9 +204,15 @@ These hold for every probe and any series of calls. "Depth" here is the depth th
 **Timing**
 - A timed sample is judged as an untimed one is, and makes the same rows due.
 - `record_at` answers exactly as its table says. A reading that it files is added to the row nearest its sensor's depth at that time, with the mark that's described there, and to no other.
-- That depth is never beyond either of the samples around it. If it's within the margin of the probe's highest point, and both samples have come and are still kept, `record_at` files the reading.
+- That depth is never beyond either of the samples around it, allowing for the corrections between them. If it's within the margin of the probe's highest point, and both samples have come and are still kept, `record_at` files the reading.
 - A believed sample settles exactly the waiting readings up to its time. Each adds one to the count of its own row, with its mark, if it has a depth and that row is still to come. Otherwise it adds one to the lost count, as do those that are waiting at `finish`.
 - The depth and the mark for a given time never change while its samples are kept, and are the same for a reading that waited. So when a reading arrives doesn't change its row or its mark.
+
+**Corrections**
+- A correction is refused exactly when its table says. One that's refused, or is of 0, changes nothing.
+- One that's accepted adds its amount to the depth and to the total, which starts at 0 and which no other call changes. It changes no reading that's filed or waiting, and no kept sample.
+- Samples are doubted, and the probe is judged stuck, exactly as they are by the same calls with the corrections left out. The two depths differ by just the total.
+- The straight line from one believed sample to the next starts at the first one's depth plus the corrections between them.
 
 **Doubt**
 - A sample is doubted exactly when the two rules above say so, and with neither setting, never.
@@ -185,8 +221,8 @@ These hold for every probe and any series of calls. "Depth" here is the depth th
 - In a log with no timed readings, doubted samples and the readings taken under them leave no trace. The rows, the depth and the judgement of sticking are exactly those of the same calls with them left out and neither setting given.
 
 **Depth and sticking,** where only the samples that are believed count
-- After a move that leaves the probe judged free, its depth is the length that you gave plus the stretch from the tension that you gave, less what the start and the cable's weight explain. Rounding costs at most a micrometre, plus the stretch of one newton and of one millimetre of cable.
-- While the probe is judged stuck, its depth doesn't change, and all of a sensor's untimed readings go to one row. A timed reading that was taken then gets that same depth, if it gets one.
+- After a move that leaves the probe judged free, its depth is the length that you gave plus the stretch from the tension that you gave, less what the start and the cable's weight explain, plus the total of the corrections. Rounding costs at most a micrometre, plus the stretch of one newton and of one millimetre of cable.
+- While the probe is judged stuck, no sample changes its depth, and all of a sensor's untimed readings go to one row, whatever corrections are tried. A timed reading that was taken then gets the depth that the sample at or before its time left, if it gets one, and with timing no correction moves a stuck probe's sensor to another row.
 - Each move judges the probe stuck or free exactly as `Tracker.follows_from` in motion.stet says. The next five follow from that.
 - A free probe is never judged stuck unless the tension has risen by `sticking_rise`.
 - If the tension goes on rising with no cable paid out, and over half of the cable that's wound in goes into stretch, both at each sample and since the rise began, the probe is judged stuck from the first sample that's `sticking_rise` above where the rise began.
@@ -196,7 +232,7 @@ These hold for every probe and any series of calls. "Depth" here is the depth th
 
 **Memory and failures**
 - `Aligner.new` succeeds exactly when there's a sensor, the length and tension are in range, and the rings fit in `max_cells`. That assumes that the machine has the memory for them.
-- `move_to`, `record`, `next_row` and `finish` never allocate, and the rings' sizes depend only on the settings.
+- `move_to`, `record`, `correct_depth`, `next_row` and `finish` never allocate, and the rings' sizes depend only on the settings.
 - The kept samples, and the readings that wait for a sample or for their row, never outnumber what `Timing` allows.
 - `move_at` and `record_at` fail exactly when this page says, and then change nothing.
 - No index or sum can go out of range, short of 2^64 readings at one depth, or 2^63 that have waited.
@@ -211,6 +247,7 @@ The size of the list that's passed to `next_row` is checked on each call, and a 
 - That doubt leaves no trace in a log with timed readings. The readings that are left out are then those between the believed samples on either side of a doubted one, and any that had no room.
 - That a reading that waited adds its own value to its row's sum, and the order that those are added in. Its row, its mark and that it counts once are proved.
 - That `move_at` and `record_at` never allocate.
+- That correcting by one collar puts the next in place, on the simulated well with the cable's weight a tenth off.
 - Which `Problem` a refused call fails with.
 
-The package is also compared with a plain version in tests/, which keeps every reading and judges doubt, depth and sticking for itself, with and without timing. test/largest.stet logs a 50 km well with 10 million cells, with and without faults, and test/largest_timed.stet logs one with the largest `Timing`. The times, and the bytes that cells and timing take, were measured by hand.
+The package is also compared with a plain version in tests/, which keeps every reading and judges doubt, depth and sticking for itself, with and without timing and corrections. test/largest.stet logs a 50 km well with 10 million cells, with and without faults, and test/largest_timed.stet logs one with the largest `Timing`. Each also does so with a correction of 100 m. The times, and the bytes that cells and timing take, were measured by hand.
