@@ -192,7 +192,7 @@ bench/main.stet logs 10 km with 32 sensors on a 31 m probe, which is 320 million
 bench/timed.stet logs the same readings with timing, at 20 for each sensor between samples. That took 14 to 17 seconds (about 50 ns a reading) when nearly all of them waited, and 12 to 15 when they came half a second late, on a machine where bench/main.stet took 1.2. It used 3.7 MB, for a 100 m well or a 50 km one.
 
 ## What's proved
-These hold for every probe and any series of calls. "Depth" here is the depth that the aligner has worked out, with any corrections, and "stretch" is what the `Cable` that you gave says.
+These hold for every probe and any series of calls. "Depth" here is the depth that the aligner has worked out, with any corrections, and "stretch" is what the `Cable` that you gave says. The probe's "highest point" is the shallowest that depth has ever been, even if a false sample, or a correction that you then undid, put it there. The margin is measured from that point.
 
 **Rows and readings**
 - Rows come out deepest first, one step apart, with none repeated or left out.
@@ -204,7 +204,8 @@ These hold for every probe and any series of calls. "Depth" here is the depth th
 **Timing**
 - A timed sample is judged as an untimed one is, and makes the same rows due.
 - `record_at` answers exactly as its table says. A reading that it files is added to the row nearest its sensor's depth at that time, with the mark that's described there, and to no other.
-- That depth is never beyond either of the samples around it, allowing for the corrections between them. If it's within the margin of the probe's highest point, and both samples have come and are still kept, `record_at` files the reading.
+- That depth is never beyond either of the samples around it, allowing for the corrections between them.
+- `record_at` files any reading that has a depth within the margin of the probe's highest point, if the samples around it have come and are still kept.
 - A believed sample settles exactly the waiting readings up to its time. Each adds one to the count of its own row, with its mark, if it has a depth and that row is still to come. Otherwise it adds one to the lost count, as do those that are waiting at `finish`.
 - The depth and the mark for a given time never change while its samples are kept, and are the same for a reading that waited. So when a reading arrives doesn't change its row or its mark.
 
@@ -221,13 +222,16 @@ These hold for every probe and any series of calls. "Depth" here is the depth th
 - In a log with no timed readings, doubted samples and the readings taken under them leave no trace. The rows, the depth and the judgement of sticking are exactly those of the same calls with them left out and neither setting given.
 
 **Depth and sticking,** where only the samples that are believed count
+
+It's proved that a stuck probe's depth is held, but not that it's held where the probe caught. The depth that's held is the one from just before the sample that judged it stuck. After a gap in the samples or a falsely low tension, that can be metres off, and readings are still filed there. REVIEWS.md has examples.
 - After a move that leaves the probe judged free, its depth is the length that you gave plus the stretch from the tension that you gave, less what the start and the cable's weight explain, plus the total of the corrections. Rounding costs at most a micrometre, plus the stretch of one newton and of one millimetre of cable.
-- While the probe is judged stuck, no sample changes its depth, and all of a sensor's untimed readings go to one row, whatever corrections are tried. A timed reading that was taken then gets the depth that the sample at or before its time left, if it gets one, and with timing no correction moves a stuck probe's sensor to another row.
-- Each move judges the probe stuck or free exactly as `Tracker.follows_from` in motion.stet says. The next five follow from that.
+- From when the probe is judged stuck until it's next judged free, no sample changes its depth, and all of a sensor's untimed readings go to one row, whatever corrections are tried.
+- A timed reading from that spell gets the held depth, or no depth. With timing, no correction moves a stuck probe's sensor to another row.
+- Each move judges the probe stuck or free exactly as `Tracker.follows_from` in motion.stet says. The next five rules follow from that.
 - A free probe is never judged stuck unless the tension has risen by `sticking_rise`.
-- If the tension goes on rising with no cable paid out, and over half of the cable that's wound in goes into stretch, both at each sample and since the rise began, the probe is judged stuck from the first sample that's `sticking_rise` above where the rise began.
-- If the tension then rises no further and the winch goes on winding in, the probe is freed within twice the stretch of `sticking_rise`. That's the stretch of the cable that's still in the well, for any cable that `sticking_rise` stretches by 100% or less. For any other, it's of the cable that was out when the tension stopped rising.
-- From the hardest pull so far until there's a harder one, easing can't hide the probe's travel. It's freed once the tension is `sticking_rise` too low for a probe that has stayed put since that pull. That means one whose cable has gained half of what was wound in as stretch, or lost twice what was paid out. A pull is only harder if over half of the further cable has gone into stretch.
+- In a steady pull on a snag, the probe is judged stuck as soon as the tension has risen by `sticking_rise`. A pull is steady if the tension rises at every sample, no cable is paid out, and over half of what's wound in goes into stretch, both at each sample and since the pull began.
+- If the tension then rises no further and the winch goes on winding in, the probe is freed by the time that twice the stretch of `sticking_rise` has been wound in.
+- However the cable is eased after the hardest pull, the probe is freed once the tension is `sticking_rise` too low for it to have stayed put since then. Staying put means that the stretch has grown by at least half of any cable wound in, or shrunk by at most twice any paid out. A later pull only becomes the hardest if over half of the further cable goes into stretch.
 - Whatever the winch does, the probe is only judged stuck while the cable is near the length that it had when the probe was last free. It's longer by at most twice the stretch of `sticking_rise`, and shorter by less than twice the stretch of (the tension that's been added + 2 × `sticking_rise`).
 
 **Memory and failures**
@@ -241,7 +245,7 @@ These hold for every probe and any series of calls. "Depth" here is the depth th
 The size of the list that's passed to `next_row` is checked on each call, and a wrong one panics.
 
 ## What's only tested
-- That a real probe is where the aligner says, and how far it really travels while its depth is held. The proofs stop at the length, the tension and the data sheet. The rest is tested on the simulated well, with noise, light and heavy drag, and a data sheet that's a fifth off. That well follows the same physics as the code, and no real well's data has been tried.
+- That a real probe is where the aligner says, and how far it really travels while its depth is held. The proofs stop at the length, the tension and the data sheet. The rest is tested on the simulated well, with noise, light and heavy drag, and a data sheet that's a fifth off. That well follows the same physics as the code, and no real well's data has been tried. A stuck probe's depth can be wrong after a gap or a falsely low tension, as said above.
 - That a snag is noticed through noise, since the proof needs the tension to rise at every sample. Likewise, that a probe that's pulled and eased stays judged stuck until it moves, and is soon freed if it slides off after the cable has been eased.
 - That the samples that are doubted are the false ones. That's tested by putting false samples, slack and gaps into the simulated well's log, and by setting a probe on a ledge.
 - That doubt leaves no trace in a log with timed readings. The readings that are left out are then those between the believed samples on either side of a doubted one, and any that had no room.
