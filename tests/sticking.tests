@@ -1,0 +1,124 @@
+// When a free probe is judged stuck, and where it's then held.
+import depth_aligner { Aligner, Cable, Settings, Value, metre, millimetre }
+
+const bottom = 3_000 * metre
+const steady = 15_000
+
+// At the bottom, this cable stretches by 0.54 mm for each newton.
+const usual = Settings {
+  offsets: [0],
+  step: 100 * millimetre,
+  reversal_margin: metre,
+  cable: Cable { stretch: 180, weight: 0 },
+  sticking_rise: 200,
+  slack_drop: 1_500,
+  max_jump: metre,
+}
+
+// An aligner, and the values that it has released. Lengths and depths here are in millimetres.
+data Run { aligner: Aligner, rows: List<(Int, Value)> = [] }
+
+fn Run.new(settings: Settings = usual) -> Run {
+  Run { aligner: Aligner.new(settings, bottom, steady) }
+}
+
+fn Run.take_rows(edit self) {
+  var values = @aligner.blank_row()
+  while @aligner.next_row(edit values) is some(depth) {
+    if values[0] is not :missing { @rows.push((depth / millimetre, values[0])) }
+  }
+}
+
+// Reports a sample, takes the rows, and returns whether the probe is then judged stuck.
+fn Run.sticks(edit self, length: Int, tension: Int = steady) -> Bool {
+  @aligner.move_to(length * millimetre, tension)
+  expect not @aligner.is_doubted()
+  @take_rows()
+  @aligner.is_stuck()
+}
+
+fn Run.read(edit self, reading: F32) { expect @aligner.record(0, reading) == :filed }
+
+fn Run.is_at(self, depth: Int) -> Bool {
+  (@aligner.depth() - depth * millimetre).abs() < millimetre
+}
+
+fn Run.finish(edit self) -> List<(Int, Value)> {
+  @aligner.finish()
+  @take_rows()
+  @rows
+}
+
+test "a probe that hangs up in a reversal, and then slides down, is followed" {
+  var run = Run.new()
+  expect not run.sticks(3_000_540, 14_000)
+  run.read(1.0)
+  expect not run.sticks(3_000_540)
+  run.read(9.0)
+  expect not run.sticks(3_000_440)
+  run.read(8.0)
+  expect run.finish()
+    == [(3_000_500, :measured(9.0)), (3_000_400, :measured(8.0)), (3_000_000, :measured(1.0))]
+}
+
+test "a probe that slides down slowly is followed" {
+  var run = Run.new()
+  for count in 0..=50 {
+    expect not run.sticks(3_000_540, 14_000 + 20 * count)
+    if count == 25 { expect run.is_at(3_000_270) }
+  }
+
+  expect run.is_at(3_000_540)
+}
+
+test "a probe that flies off a snag and settles back isn't judged stuck again" {
+  var run = Run.new()
+  expect run.sticks(2_999_460, 16_000)
+  expect not run.sticks(2_999_450, 14_260)
+  expect not run.sticks(2_999_440, 14_700)
+  for index, length in [2_999_430, 2_999_330, 2_999_230] {
+    expect not run.sticks(length)
+    run.read(F32(index + 1))
+  }
+
+  expect run.finish()
+    == [(2_999_400, :measured(1.0)), (2_999_300, :measured(2.0)), (2_999_200, :measured(3.0))]
+}
+
+test "one low tension doesn't misplace the readings after it" {
+  var run = Run.new()
+  expect not run.sticks(2_999_900, 13_600)
+  for index, length in [2_999_800, 2_999_700, 2_999_600, 2_999_500] {
+    expect not run.sticks(length)
+    run.read(F32(index + 2))
+  }
+
+  expect run.finish() == [
+    (2_999_800, :measured(2.0)),
+    (2_999_700, :measured(3.0)),
+    (2_999_600, :measured(4.0)),
+    (2_999_500, :measured(5.0)),
+  ]
+}
+
+test "one low tension on a snag doesn't split its readings" {
+  var run = Run.new()
+  expect run.sticks(2_998_920, 17_000) and run.is_at(3_000_000)
+  run.read(1.0)
+  expect not run.sticks(2_998_920, 15_600)
+  expect not run.sticks(2_998_920, 17_000)
+  expect run.sticks(2_998_380, 18_000) and run.is_at(3_000_000)
+  run.read(5.0)
+  expect run.finish() == [(3_000_000, :stuck(3.0))]
+}
+
+test "a probe that slides down after a short pull isn't judged stuck" {
+  var run = Run.new()
+  expect not run.sticks(3_000_540, 14_000)
+  expect not run.sticks(3_000_440, 14_185)
+
+  // The winch stops, or pays a little out.
+  length = each(3_000_440, 3_000_450)
+  for tension in 14_200..=steady by each(20, 160) { expect not run.sticks(length, tension) }
+  expect run.is_at(length)
+}
