@@ -164,6 +164,11 @@ internal spec fn Cable.is_pulled(self, since: Winch, now: Winch) -> Bool {
   now.length <= since.length and @can_absorb(since, now, now.tension - since.tension)
 }
 
+// Whether the stretch that's been gained is at most twice the cable that was wound in.
+internal spec fn Cable.winch_explains(self, since: Winch, now: Winch) -> Bool {
+  @stretch_of(now.tension - since.tension, now) <= (since.length - now.length) * 2_000_000
+}
+
 // Whether the tension, with this many newtons added, is high enough for a probe that hasn't moved.
 // Over half of any cable that was wound in has gone into stretch. If some was paid out, less than
 // twice that much stretch has been lost.

@@ -444,6 +444,30 @@ fn move_believed(edit aligner: Aligner, sample: Winch) {
   if aligner.is_doubted() { fail Doubted {} }
 }
 
+// Only the winch's own pull has a probe judged stuck. The sample winds cable in, and ends a rise of
+// the sticking rise or more, whose stretch is at most twice the cable that was wound in meanwhile.
+// The first sample starts the log. Returns whether the last has a free probe judged stuck.
+pub fn ends_by_sticking(settings: Settings, samples: [Winch], last: Winch) -> Bool {
+  require samples.size > 0
+  claim if succeeds and result {
+    last.length < samples[samples.size - 1].length and any calm in samples {
+      last.tension >= calm.tension + settings.sticking_rise
+        and settings.cable.winch_explains(calm, last)
+    }
+  }
+
+  var aligner = Aligner.new(settings, samples[0].length, samples[0].tension)
+  for index in 1..samples.size {
+    invariant any earlier in 0..index { aligner.tracker.mark == samples[earlier] }
+
+    move_believed(edit aligner, samples[index])
+  }
+
+  if aligner.is_stuck() { return false }
+  move_believed(edit aligner, last)
+  aligner.is_stuck()
+}
+
 // A snagged probe is judged stuck as soon as the tension has risen by the sticking rise, and for as
 // long as it goes on rising. The first sample is the one that the aligner is at.
 pub fn on_a_snag(edit aligner: Aligner, samples: [Winch]) {

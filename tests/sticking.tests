@@ -1,5 +1,6 @@
 // When a free probe is judged stuck, and where it's then held.
 import depth_aligner { Aligner, Cable, Settings, Value, metre, millimetre }
+import random
 
 const bottom = 3_000 * metre
 const steady = 15_000
@@ -121,4 +122,59 @@ test "a probe that slides down after a short pull isn't judged stuck" {
   length = each(3_000_440, 3_000_450)
   for tension in 14_200..=steady by each(20, 160) { expect not run.sticks(length, tension) }
   expect run.is_at(length)
+}
+
+// The tests below know the cable's physics, and nothing of the rule for judging it.
+const micrometres_per_newton = 540
+
+// Rounding the tension, and the stretch of the cable that's wound in, come to less than this.
+const rounding = 3 * millimetre
+
+// The true length of the cable and depth of the probe, in micrometres.
+data Rig { aligner: Aligner, length: Int = bottom, depth: Int = bottom }
+
+fn Rig.new() -> Rig { Rig { aligner: Aligner.new(usual, bottom, steady) } }
+
+// The winch winds in this much, the probe rises by this much, and the load cell is this far off.
+fn Rig.sample(edit self, wound_in: Int, travel: Int, error: Int = 0) {
+  @length -= wound_in
+  @depth -= travel
+  @aligner.move_to(@length, steady + (@depth - @length) / micrometres_per_newton + error)
+}
+
+fn Rig.is_followed(self) -> Bool {
+  not @aligner.is_stuck() and (@aligner.depth() - @depth).abs() < rounding
+}
+
+test "a probe that sinks is followed, whatever the winch is doing" (seed: u64) {
+  var rng = random.new(seed), rig = Rig.new()
+
+  // The winch pays out, stands or winds in, more slowly than the probe sinks.
+  speed = millimetre * (2 + rng.below(rng.below(500) + 1))
+  winding = each(-1, 0, 1) * rng.below(speed / 2)
+  count = 1 + rng.below(800 * millimetre / (speed + winding))
+  rig.sample(-count * (speed + winding), 0)
+  for _ in 0..count {
+    rig.sample(winding, -speed)
+    expect rig.is_followed()
+  }
+
+  logging = rng.below(100 * millimetre)
+  for _ in 0..100 {
+    rig.sample(logging, logging)
+    expect rig.is_followed()
+  }
+}
+
+test "one false tension, low or high, misplaces no later sample" (seed: u64) {
+  var rng = random.new(seed), rig = Rig.new()
+  error = 1 + rng.below(1_200)
+
+  // At any higher speed, the winch can't tell the rise from a snag and a wrong data sheet.
+  speed = rng.below(error * (micrometres_per_newton - 1) / 2)
+  rig.sample(speed, speed, each(-error, error))
+  for _ in 0..100 {
+    rig.sample(speed, speed)
+    expect rig.is_followed()
+  }
 }
