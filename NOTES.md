@@ -1,7 +1,7 @@
 # Notes
 
 ## Open questions
-**What should a correction do while the probe is judged stuck?** The ticket has it move the depth at once, which can put one spell's readings in two rows. Rule 5 and SPEC.md forbid that, so such a correction is refused with `:probe_stuck`, and can be made once the probe is free. That's only if it would move a sensor off a row where it has a reading marked stuck, or, with timing, off any row, since such a reading may still arrive. The owner might prefer it to be accepted, and held back until the probe is free.
+**Is a probe judged stuck if a pull only reaches `sticking_rise` after the winch has stopped?** Cable was wound in during the rise as a whole, but not during the part that tips it. Rule 17 is taken strictly, since that's also how a probe that slides off a ledge looks. So the probe stays free, at its length plus stretch, until more cable is wound in.
 
 ## What must always hold
 1. Each depth gets exactly one row, and rows come out in depth order.
@@ -20,6 +20,7 @@
 14. The probe's depth is what the samples give plus the total of the accepted corrections, which is within 100 m either way. Rows fall due as if the probe had moved there, so for rule 2 a correction counts as travel or as a reversal. It moves no reading that's been filed, and one that's refused changes nothing.
 15. A correction never changes which samples are doubted, or when the probe is judged stuck.
 16. A correction of 0 changes nothing.
+17. A free probe is never judged stuck by a rise in tension whose stretch is more than twice the cable wound in during it, or by a sample that winds none in. It stays free, at its length plus stretch.
 
 ## Other rules
 - A log runs upward. "Depth order" is deepest first, and moving down is a reversal.
@@ -42,4 +43,5 @@
 - The readings that one sample settles are added up in order of time, and then of arrival. A mean's rounding can depend on that order.
 - A timed reading at exactly the last believed sample's time isn't between that sample and the next. By rule 10, a later correction doesn't move it, or any earlier reading.
 - A correction can be made while rows are due, or in doubt. It doesn't end the doubt, or a run of jumps.
+- A correction that would spread a stuck probe's readings is refused, and isn't held back for later.
 - A correction that's refused for several reasons fails with `:finished`, or else `:correction_out_of_range`.

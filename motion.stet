@@ -60,6 +60,13 @@ fn Cable.is_tightened(self, since: Winch, now: Winch) -> Bool {
   now.length <= since.length and @lead(since, now) > 0
 }
 
+// A snag can only turn the cable that's wound in into stretch. If over twice that is gained, the
+// probe is sinking or a tension is false.
+fn Cable.outruns_winch(self, since: Winch, now: Winch) -> Bool {
+  (now.tension - since.tension) * @picometres_per_newton(now.length)
+    > 2 * (since.length - now.length) * picometres_per_micrometre
+}
+
 // Of the samples in one spell of sticking, the one from before the tension began to rise, and the
 // hardest pull so far.
 pub data Spell { calm: Winch, peak: Winch }
@@ -75,6 +82,8 @@ pub type Tracker {
   // and where it last kept up with the winch if it's stuck. Measuring from a fixed point means that
   // noise doesn't add up, however long the winch stands still.
   internal readonly mark: Winch,
+  // The cable's length at the latest sample.
+  internal readonly length: Length,
   internal readonly grip: Grip = :free,
   pub readonly depth: Depth,
 }
@@ -82,7 +91,7 @@ pub type Tracker {
 pub fn Tracker.new(cable: Cable, sticking_rise: Rise, start: Winch) -> Tracker {
   claim result.is_calm_at(start)
 
-  Tracker { cable, sticking_rise, start, mark: start, depth: start.length }
+  Tracker { cable, sticking_rise, start, mark: start, length: start.length, depth: start.length }
 }
 
 pub fn Tracker.is_stuck(self) -> Bool {
@@ -99,12 +108,7 @@ pub fn Tracker.update(edit self, now: Winch, own_depth: Depth) {
   claim @cable == old @cable and @sticking_rise == old @sticking_rise and @start == old @start
 
   match @grip {
-    :free => if not @cable.is_tightened(@mark, now) {
-      @mark = now
-    } else if now.tension - @mark.tension >= @sticking_rise {
-      @grip = :stuck(Spell { calm: @mark, peak: now })
-      @mark = now
-    }
+    :free => @look_for_snag(now)
     :stuck(spell) => if @is_over(spell, now) {
       @grip = :free
       @mark = now
@@ -114,7 +118,33 @@ pub fn Tracker.update(edit self, now: Winch, own_depth: Depth) {
     }
   }
 
+  @length = now.length
   if not @is_stuck() { @depth = own_depth }
+}
+
+fn Tracker.look_for_snag(edit self, now: Winch) {
+  if not @cable.is_tightened(@mark, now) {
+    @mark = now
+  } else if now.tension - @mark.tension >= @sticking_rise {
+    @judge_rise(now)
+  }
+}
+
+// A rise that isn't a snag's is set aside, so that the cable that's wound in later can't explain
+// it.
+fn Tracker.judge_rise(edit self, now: Winch) {
+  if not @cable.outruns_winch(@mark, now) {
+    if now.length < @length {
+      @grip = :stuck(Spell { calm: @mark, peak: now })
+    } else if @cable.lead(@mark, now, spare: -@sticking_rise) <= 0 {
+      // A length that's smoothed or coarse can stand still in mid-pull, so this waits for more
+      // cable. It can't wait while the tension goes much higher, or a spell would allow too much
+      // travel.
+      return
+    }
+  }
+
+  @mark = now
 }
 
 fn Tracker.is_over(self, spell: Spell, now: Winch) -> Bool {
@@ -189,13 +219,18 @@ internal spec fn Tracker.is_calm_at(self, sample: Winch) -> Bool {
 // The whole rule for when the probe is judged stuck and free.
 internal spec fn Tracker.follows_from(self, before: Tracker, now: Winch) -> Bool {
   mark = before.mark
-  match before.grip {
+  @length == now.length and match before.grip {
     :free => if not @cable.is_pulled(mark, now) {
       @is_calm_at(now)
     } else if now.tension - mark.tension < @sticking_rise {
       @is_calm_at(mark)
-    } else {
+    } else if not @cable.winch_explains(mark, now) {
+      @is_calm_at(now)
+    } else if now.length < before.length {
       @grip == :stuck(Spell { calm: mark, peak: now }) and @mark == now
+    } else {
+      excess = now.tension - mark.tension - @sticking_rise
+      @is_calm_at(if @cable.can_absorb(mark, now, excess) { now } else { mark })
     }
     :stuck(Spell { calm, peak }) => {
       stays_stuck = now.tension > calm.tension

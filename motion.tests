@@ -81,7 +81,7 @@ test "slackening the cable doesn't free a probe until the whole pull is gone" {
 test "a probe that's lowered again is free, though the cable's weight keeps the tension up" {
   var probe = tracker()
   expect not probe.pull(10, 0)
-  expect probe.pull(20, 300)
+  expect probe.pull(310, 300)
   for (millimetres, newtons) in [(100, 1), (5_000, 20), (50_000, 200)] {
     expect not probe.pull(-millimetres, newtons)
     expect (probe.depth - (deep.length + millimetres * millimetre)).abs() <= 2 * millimetre
@@ -149,15 +149,40 @@ test "noise at a standing winch changes no judgment" (seed: u64) {
   }
 }
 
-test "a spike in the tension doesn't move the probe" {
+test "a spike in the tension moves a free probe for just that sample" {
   var probe = tracker()
-  expect probe.pull(1, 50_000) and probe.depth == deep.length
-  expect not probe.pull(2, 0)
+  expect not probe.pull(1, 50_000) and probe.depth == 5_049_998_990
+  expect not probe.pull(2, 0) and probe.depth == deep.length - 2 * millimetre
+}
+
+test "a rise is a snag's if its stretch is no more than twice the cable that was wound in" {
+  wound_in = each(149_999, 150_000)
+  var probe = Tracker.new(wireline, 200, Winch { ..deep, length: deep.length + wound_in })
+  expect probe.pull(0, 300) == (wound_in == 150_000)
+}
+
+test "a pull that reaches the sticking rise in a pause is judged at the next turn of the winch" {
+  var probe = tracker()
+  expect not probe.pull(190, 190) and not probe.pull(190, 205)
+  expect probe.pull(191, 205)
+}
+
+test "a pull is set aside if the tension goes well past the sticking rise in a pause" {
+  var probe = tracker()
+  newtons = each(295, 296)
+  expect not probe.pull(190, 190) and not probe.pull(190, newtons)
+  expect probe.pull(191, newtons) == (newtons == 295)
 }
 
 test "easing frees a probe that hasn't moved, if the data sheet's stretch is over twice too much" {
   var probe = tracker()
   overstated = each(2, 3)
-  expect probe.pull(1_000, 1_000 * overstated)
-  expect probe.pull(500, 500 * overstated) == (overstated == 2)
+  expect probe.pull(500, 500) and probe.pull(1_000, 500 + 500 * overstated)
+  expect probe.pull(500, 500) == (overstated == 2)
+}
+
+test "a data sheet's stretch that's over twofold off, either way, hides a snag" {
+  var probe = tracker()
+  (millimetres, newtons) = each((21, 10), (10, 21))
+  for count in 1..=100 { expect not probe.pull(count * millimetres, count * newtons) }
 }

@@ -24,6 +24,12 @@ test "the tension can swing by just under the sticking rise" {
   expect not aligner.is_stuck()
 }
 
+test "a rise only ends by sticking if the winch explains it" {
+  wound_in = each(100, 300)
+  expect ends_by_sticking(usual, [sample(0, 0), sample(50, 50)], sample(wound_in, 300))
+    == (wound_in == 300)
+}
+
 test "a snag is judged stuck at the sticking rise" {
   var aligner = started()
   rise = each(199, 200, 900)

@@ -193,9 +193,11 @@ test "a believed sample or a slack one ends a run" {
 
 test "a stuck probe's jumps are measured from the last sample's own depth, not the held one" {
   var run = Run.new(usual)
+  length = 2_999_800 * millimetre
+  expect run.believes(length, 15_400)
 
   // Each 1,500 N adds 810 mm to a sample's own depth.
-  for pull in 1..=3 { expect run.believes(bottom, steady + pull * 1_500) }
+  for pull in 1..=3 { expect run.believes(length, 15_400 + pull * 1_500) }
   expect run.aligner.is_stuck() and run.aligner.depth() == bottom
   expect not run.believes(bottom)
 }

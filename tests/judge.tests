@@ -124,6 +124,12 @@ pub fn Judge.move_to(edit self, length: Int, tension: Int) {
     @calm = position
   } else if tension < calm.tension + @sticking_rise {
     @free = position
+  } else if @stretch(now, tension - calm.tension) > 2_000_000 * (calm.length - length) {
+    @free = position
+    @calm = position
+  } else if length >= @samples[position - 1].length {
+    @free = position
+    if @is_mostly_stretch(@calm, now, -@sticking_rise) { @calm = position }
   } else {
     @pulled = position
     @hardest = position
