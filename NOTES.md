@@ -26,6 +26,7 @@
 - A log runs upward. "Depth order" is deepest first, and moving down is a reversal.
 - `finish` releases the last rows, which no sensor will ever clear by the margin.
 - Readings taken while the probe is judged stuck are kept at the one depth where it stuck, as corrected before the first of them, and that value is marked.
+- A rise that's set aside by rule 17 counts again if the tension falls back to less than `sticking_rise` above where it began, since it was then noise.
 - The caller smooths any jitter in the length.
 - A probe can travel while it's still judged stuck, as on a pick-up against heavy drag, or when it creeps or is worked loose. That's accepted, within README.md's limits.
 - A depth that's exactly halfway between two rows belongs to the deeper one.

@@ -82,6 +82,9 @@ pub type Tracker {
   // and where it last kept up with the winch if it's stuck. Measuring from a fixed point means that
   // noise doesn't add up, however long the winch stands still.
   internal readonly mark: Winch,
+  // If a free probe's latest rise was set aside as no snag's, this is where it began. Otherwise
+  // it's the same as that probe's mark.
+  internal readonly foot: Winch,
   // The cable's length at the latest sample.
   internal readonly length: Length,
   internal readonly grip: Grip = :free,
@@ -91,7 +94,15 @@ pub type Tracker {
 pub fn Tracker.new(cable: Cable, sticking_rise: Rise, start: Winch) -> Tracker {
   claim result.is_calm_at(start)
 
-  Tracker { cable, sticking_rise, start, mark: start, length: start.length, depth: start.length }
+  Tracker {
+    cable,
+    sticking_rise,
+    start,
+    mark: start,
+    foot: start,
+    length: start.length,
+    depth: start.length,
+  }
 }
 
 pub fn Tracker.is_stuck(self) -> Bool {
@@ -111,6 +122,7 @@ pub fn Tracker.update(edit self, now: Winch, own_depth: Depth) {
     :free => @look_for_snag(now)
     :stuck(spell) => if @is_over(spell, now) {
       @grip = :free
+      @foot = now
       @mark = now
     } else {
       if @cable.is_tightened(spell.peak, now) { @grip = :stuck(Spell { ..spell, peak: now }) }
@@ -124,24 +136,29 @@ pub fn Tracker.update(edit self, now: Winch, own_depth: Depth) {
 
 fn Tracker.look_for_snag(edit self, now: Winch) {
   if not @cable.is_tightened(@mark, now) {
-    @mark = now
+    if not @cable.is_tightened(@foot, now) { @foot = now }
+
+    // A rise that was set aside, but hasn't lasted, was noise. It mustn't hide a slow pull.
+    @mark = if now.tension - @foot.tension < @sticking_rise { @foot } else { now }
   } else if now.tension - @mark.tension >= @sticking_rise {
     @judge_rise(now)
+  } else if @foot != @mark and now.length == @foot.length {
+    // This is more of the rise that was set aside, under a winch that still hasn't turned.
+    @mark = now
   }
 }
 
-// A rise that isn't a snag's is set aside, so that the cable that's wound in later can't explain
-// it.
 fn Tracker.judge_rise(edit self, now: Winch) {
-  if not @cable.outruns_winch(@mark, now) {
-    if now.length < @length {
-      @grip = :stuck(Spell { calm: @mark, peak: now })
-    } else if @cable.lead(@mark, now, spare: -@sticking_rise) <= 0 {
-      // A length that's smoothed or coarse can stand still in mid-pull, so this waits for more
-      // cable. It can't wait while the tension goes much higher, or a spell would allow too much
-      // travel.
-      return
-    }
+  is_pull = not @cable.outruns_winch(@mark, now)
+  if is_pull and now.length < @length {
+    @grip = :stuck(Spell { calm: @mark, peak: now })
+  } else if is_pull and @cable.lead(@mark, now, spare: -@sticking_rise) <= 0 {
+    // A length that's smoothed or coarse can stand still in mid-pull, so this waits for more cable.
+    // Waiting at a much higher tension would let the probe travel too far once it's held.
+    return
+  } else {
+    // The rise is set aside, so that cable that's wound in later can't explain it.
+    @foot = @mark
   }
 
   @mark = now
@@ -211,26 +228,35 @@ internal spec fn Cable.could_be_still(self, since: Winch, now: Winch, spare: Int
   }
 }
 
-// Whether the probe is free, and a rise in tension would be measured from this sample.
-internal spec fn Tracker.is_calm_at(self, sample: Winch) -> Bool {
-  @grip is :free and @mark == sample
+// Whether the probe is free, and a rise in tension would be measured from this mark.
+internal spec fn Tracker.is_free_with(self, foot: Winch, mark: Winch) -> Bool {
+  @grip is :free and @foot == foot and @mark == mark
 }
+
+// The same, with no rise set aside.
+internal spec fn Tracker.is_calm_at(self, sample: Winch) -> Bool { @is_free_with(sample, sample) }
 
 // The whole rule for when the probe is judged stuck and free.
 internal spec fn Tracker.follows_from(self, before: Tracker, now: Winch) -> Bool {
-  mark = before.mark
+  (foot, mark) = (before.foot, before.mark)
+  excess = now.tension - mark.tension - @sticking_rise
   @length == now.length and match before.grip {
     :free => if not @cable.is_pulled(mark, now) {
-      @is_calm_at(now)
-    } else if now.tension - mark.tension < @sticking_rise {
-      @is_calm_at(mark)
+      if @cable.is_pulled(foot, now) {
+        @is_free_with(foot, if now.tension < foot.tension + @sticking_rise { foot } else { now })
+      } else {
+        @is_calm_at(now)
+      }
+    } else if excess < 0 {
+      @is_free_with(foot, if foot != mark and now.length == foot.length { now } else { mark })
     } else if not @cable.winch_explains(mark, now) {
-      @is_calm_at(now)
+      @is_free_with(mark, now)
     } else if now.length < before.length {
-      @grip == :stuck(Spell { calm: mark, peak: now }) and @mark == now
+      @grip == :stuck(Spell { calm: mark, peak: now }) and @mark == now and @foot == foot
+    } else if @cable.can_absorb(mark, now, excess) {
+      @is_free_with(mark, now)
     } else {
-      excess = now.tension - mark.tension - @sticking_rise
-      @is_calm_at(if @cable.can_absorb(mark, now, excess) { now } else { mark })
+      @is_free_with(foot, mark)
     }
     :stuck(Spell { calm, peak }) => {
       stays_stuck = now.tension > calm.tension

@@ -17,6 +17,8 @@ pub data Judge {
   samples: List<Sample>,
   // The rest are positions in that list. The tension began to rise just after this one.
   calm: Int = 0,
+  // Where a rise began that was no snag's, for as long as the tension stays up from it.
+  set_aside: Int? = none,
   // The last at which the probe was free.
   free: Int = 0,
   // While it's stuck, the last at which the tension kept up with the winch.
@@ -118,24 +120,44 @@ pub fn Judge.move_to(edit self, length: Int, tension: Int) {
     if not stays {
       @free = position
       @calm = position
+      @set_aside = none
     }
-  } else if not (is_pulling and @is_mostly_stretch(@calm, now)) {
-    @free = position
-    @calm = position
-  } else if tension < calm.tension + @sticking_rise {
-    @free = position
-  } else if @stretch(now, tension - calm.tension) > 2_000_000 * (calm.length - length) {
-    @free = position
-    @calm = position
-  } else if length >= @samples[position - 1].length {
-    @free = position
-    if @is_mostly_stretch(@calm, now, -@sticking_rise) { @calm = position }
+  } else if is_pulling and @is_mostly_stretch(@calm, now) {
+    @follow_rise(now)
   } else {
-    @pulled = position
-    @hardest = position
+    @free = position
+    @calm = position
+    if @set_aside.take() is some(foot)
+        and length <= @samples[foot].length
+        and @is_mostly_stretch(foot, now) {
+      if tension < @samples[foot].tension + @sticking_rise {
+        @calm = foot
+      } else {
+        @set_aside = foot
+      }
+    }
   }
 
   @samples.push(now)
+}
+
+fn Judge.follow_rise(edit self, now: Sample) {
+  position = @samples.size
+  calm = @samples[@calm]
+  rise = now.tension - calm.tension
+  is_too_steep = @stretch(now, rise) > 2_000_000 * (calm.length - now.length)
+  if rise < @sticking_rise {
+    if @set_aside is some(foot) and @samples[foot].length == now.length { @calm = position }
+  } else if not is_too_steep and now.length < @samples[position - 1].length {
+    @pulled = position
+    @hardest = position
+    return
+  } else if is_too_steep or @is_mostly_stretch(@calm, now, -@sticking_rise) {
+    @set_aside = @calm
+    @calm = position
+  }
+
+  @free = position
 }
 
 // At 5 km, this cable stretches by about a millimetre for each newton. Moves come in round numbers,

@@ -178,3 +178,31 @@ test "one false tension, low or high, misplaces no later sample" (seed: u64) {
     expect rig.is_followed()
   }
 }
+
+test "a snag is noticed through any noise that's allowed, with a data sheet that's a fifth off" (
+  seed: u64,
+) {
+  cable = Cable { stretch: each(144, 180, 216), weight: 0 }
+  var rng = random.new(seed)
+  var rig = Rig { aligner: Aligner.new(Settings { ..usual, cable }, bottom, steady) }
+  swing = each(20, 100, 199)
+  while not rig.aligner.is_stuck() {
+    expect rig.depth - rig.length <= (200 + swing) * micrometres_per_newton
+    rig.sample(20, 0, rng.below(swing + 1))
+  }
+}
+
+test "sinking under a still winch doesn't count toward a later rise" (seed: u64) {
+  var rng = random.new(seed), rig = Rig.new()
+  lag = 150 + rng.below(600)
+  rig.sample(-lag * millimetre, 0)
+  for count in 0..lag + 300 {
+    if count < lag {
+      rig.sample(0, -millimetre, rng.below(21))
+    } else {
+      rig.sample(60 * millimetre, 60 * millimetre, rng.below(21))
+    }
+
+    expect not rig.aligner.is_stuck()
+  }
+}
