@@ -1,5 +1,7 @@
 // When a free probe is judged stuck, and where it's then held.
-import depth_aligner { Aligner, Cable, Settings, Value, metre, millimetre }
+import depth_aligner {
+  Aligner, Cable, Settings, Timing, Value, metre, millimetre, millisecond, second,
+}
 import random
 
 const bottom = 3_000 * metre
@@ -122,6 +124,64 @@ test "a probe that slides down after a short pull isn't judged stuck" {
   length = each(3_000_440, 3_000_450)
   for tension in 14_200..=steady by each(20, 160) { expect not run.sticks(length, tension) }
   expect run.is_at(length)
+}
+
+test "a probe that catches between two samples is held where it caught" {
+  shift = each(0, -300, 300)
+  var run = Run.new()
+  run.aligner.correct_depth(shift * millimetre)
+  expect not run.sticks(2_999_900)
+  run.read(1.0)
+  for (length, tension) in [(2_998_900, 16_112), (2_998_890, 16_130)] {
+    expect run.sticks(length, tension) and run.is_at(2_999_500 + shift)
+    run.read(9.0)
+  }
+
+  expect run.finish() == [(2_999_900 + shift, :measured(1.0)), (2_999_500 + shift, :stuck(9.0))]
+}
+
+test "rows fall due as if the probe had moved to where it's held" {
+  margin = each(400, 500)
+  var run = Run.new(Settings { ..usual, reversal_margin: margin * millimetre })
+  run.read(1.0)
+  expect run.sticks(2_998_900, 16_112)
+  expect run.rows.size == if margin == 400 { 1 } else { 0 }
+}
+
+const timed = Settings {
+  ..usual,
+  timing: Timing { start_time: 0, kept_samples: 4, max_waiting: 4, max_gap: 2 * second },
+}
+
+fn Run.catch_between_timed_samples(edit self) {
+  for index, (length, tension) in [(2_999_900, steady), (2_998_900, 16_112), (2_998_890, 16_130)] {
+    @aligner.move_at((index + 1) * second, length * millimetre, tension)
+    @take_rows()
+  }
+}
+
+test "timed readings follow the probe to where it caught, whenever they arrive" {
+  var run = Run.new(timed)
+  are_late = each(false, true)
+  if are_late { run.catch_between_timed_samples() }
+  for (time, reading) in [(1_000, 1), (1_500, 5), (2_000, 8), (2_500, 10)] {
+    expect run.aligner.record_at(time * millisecond, 0, F32(reading))
+      == if are_late { :filed } else { :waiting }
+  }
+
+  if not are_late { run.catch_between_timed_samples() }
+  expect run.finish()
+    == [(2_999_900, :measured(1.0)), (2_999_700, :measured(5.0)), (2_999_500, :stuck(9.0))]
+  expect run.aligner.lost_count() == 0
+}
+
+test "a probe is held at the depth just before, if that's the shallower" {
+  var run = Run.new()
+  expect run.sticks(2_999_500, 16_300) and run.aligner.depth() == bottom
+
+  run = Run.new()
+  expect not run.sticks(2_999_900, 14_000) and not run.sticks(2_999_800, 14_000)
+  expect run.sticks(2_999_530, 14_500) and run.is_at(2_999_260)
 }
 
 // The tests below know the cable's physics, and nothing of the rule for judging it.
