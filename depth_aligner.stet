@@ -215,6 +215,13 @@ pub unique type Aligner {
   claim every pub method except [move_at] { identical(@trail, old @trail) }
   claim every pub method except [move_at, record_at, finish] { identical(@queue, old @queue) }
 
+  // A probe is never first held deeper than the sample that judged it stuck puts it.
+  claim every pub method {
+    if @is_stuck() and not (old self).is_stuck() {
+      @depth() <= @screen.believed_depth + @correction
+    }
+  }
+
   // A row keeps its readings and its mark until it's released.
   claim every pub method {
     every sensor in 0..min(@sensors.size, old @sensors.size) {

@@ -187,8 +187,8 @@ test "a probe is held at the depth just before, if that's the shallower" {
 // The tests below know the cable's physics, and nothing of the rule for judging it.
 const micrometres_per_newton = 540
 
-// Rounding the tension, and the stretch of the cable that's wound in, come to less than this.
-const rounding = 3 * millimetre
+// Rounding the tension to a newton moves the depth by less than this.
+const rounding = millimetre
 
 // The true length of the cable and depth of the probe, in micrometres.
 data Rig { aligner: Aligner, length: Int = bottom, depth: Int = bottom }
@@ -199,7 +199,8 @@ fn Rig.new() -> Rig { Rig { aligner: Aligner.new(usual, bottom, steady) } }
 fn Rig.sample(edit self, wound_in: Int, travel: Int, error: Int = 0) {
   @length -= wound_in
   @depth -= travel
-  @aligner.move_to(@length, steady + (@depth - @length) / micrometres_per_newton + error)
+  overpull = (@depth - @length) * bottom / (@length * micrometres_per_newton)
+  @aligner.move_to(@length, steady + overpull + error)
 }
 
 fn Rig.is_followed(self) -> Bool {
@@ -265,4 +266,14 @@ test "sinking under a still winch doesn't count toward a later rise" (seed: u64)
 
     expect not rig.aligner.is_stuck()
   }
+}
+
+test "a probe is held where it caught, however far it had gone since the last sample" (seed: u64) {
+  var rng = random.new(seed), rig = Rig.new()
+  travel = rng.below(2 * metre)
+  rig.sample(2 * travel + 110 * millimetre + rng.below(metre), travel)
+
+  // After a long gap, it's the third sample that's believed.
+  for _ in 0..2 { rig.sample(10 * millimetre, 0) }
+  expect rig.aligner.is_stuck() and (rig.aligner.depth() - rig.depth).abs() < rounding
 }
