@@ -8,7 +8,7 @@
 2. Before `finish`, no row comes out until every sensor has cleared it by the reversal margin, so a reversal within the margin makes no reading too late. For a timed reading, the margin also has to cover the probe's travel during its delay, and it mustn't be older than the oldest kept sample.
 3. A reading only ever counts toward the depth where its sensor took it. If that row has already gone, the caller is told, by the call's answer or the lost count.
 4. A depth that a sensor skipped is marked as missing. Nothing is made up, or left over from another depth.
-5. Readings taken while the probe is judged stuck are never spread across several depths.
+5. The readings taken in one spell of being judged stuck are never spread across several depths, with or without timing and corrections.
 6. Memory is fixed by the settings at the start, and doesn't grow with the well, with time, while samples are doubted or while readings wait.
 7. A probe is only judged stuck while the cable, wound in or paid out, stays near the length that it had when the probe was last free. README.md gives the limits, which come from the cable's stretch. The cable's length here is that of the last sample that was believed.
 8. Doubted samples, and the readings taken under them, leave no trace. The rows are exactly those of the same log with them left out and neither `slack_drop` nor `max_jump` given. The timed readings taken under a doubted sample are those between the believed samples on either side of it. Any that were refused for lack of room are left out too.
@@ -21,11 +21,12 @@
 15. A correction never changes which samples are doubted, or when the probe is judged stuck.
 16. A correction of 0 changes nothing.
 17. A free probe is never judged stuck by a rise in tension whose stretch is more than twice the cable wound in during it, or by a sample that winds none in. It stays free, at its length plus stretch.
+18. When a sample first judges the probe stuck, it's held at the shallower of the depth just before and that sample's length plus stretch, both with any corrections. So it's never first held deeper than that sample puts it. Rows fall due as if it had moved there.
 
 ## Other rules
 - A log runs upward. "Depth order" is deepest first, and moving down is a reversal.
 - `finish` releases the last rows, which no sensor will ever clear by the margin.
-- Readings taken while the probe is judged stuck are kept at the one depth where it stuck, as corrected before the first of them, and that value is marked.
+- Readings taken while the probe is judged stuck are kept at the one depth where it's held, as corrected before the first of them, and that value is marked.
 - A rise that's set aside by rule 17 counts again if the tension falls back to less than `sticking_rise` above where it began, since it was then noise.
 - The caller smooths any jitter in the length.
 - A probe can travel while it's still judged stuck, as on a pick-up against heavy drag, or when it creeps or is worked loose. That's accepted, within README.md's limits.

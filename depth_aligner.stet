@@ -349,7 +349,7 @@ pub fn Aligner.move_to(edit self, length: Int, tension: Int) fails Problem {
   claim identical(@sensors, old @sensors) and @is_finished == old @is_finished
   claim identical(@overflow, old @overflow) and @lost == old @lost
   claim @highest == min(old @highest, @depth())
-  claim if @is_stuck() { @depth() == (old self).depth() }
+  claim if @is_stuck() { @is_held_after(old self) }
   claim if @is_doubted() { identical(self, Aligner { ..old self, screen: @screen }) }
   claim if succeeds and not @is_doubted() and not @is_stuck() { @has_depth_of(length, tension) }
   claim if succeeds and not @is_doubted() {
@@ -593,6 +593,12 @@ spec fn Aligner.has_depth_of(self, length: Int, tension: Int) -> Bool {
 // Whether the probe is judged stuck or free as the rule says, after this move.
 spec fn Aligner.has_grip_after(self, before: Aligner, length: Int, tension: Int) -> Bool {
   is_in_range(length, tension) and @tracker.follows_from(before.tracker, Winch { length, tension })
+}
+
+// Whether the depth is unchanged, or as a spell begins, is the shallower of that and the sample's.
+spec fn Aligner.is_held_after(self, before: Aligner) -> Bool {
+  own_depth = @screen.believed_depth + @correction
+  @depth() == if before.is_stuck() { before.depth() } else { min(before.depth(), own_depth) }
 }
 
 // Whether the next jump would be measured from this sample's own depth.

@@ -114,12 +114,22 @@ pub fn Tracker.is_stuck(self) -> Bool {
 // The caller has already worked out the sample's own depth, to decide whether to believe it.
 pub fn Tracker.update(edit self, now: Winch, own_depth: Depth) {
   proved require own_depth == @cable.true_depth(@start, now)
-  claim @depth == if @is_stuck() { old @depth } else { @cable.true_depth(@start, now) }
+  claim if not @is_stuck() { @depth == own_depth }
+  claim if @is_stuck() {
+    @depth == if (old self).is_stuck() { old @depth } else { min(old @depth, own_depth) }
+  }
+
   claim @follows_from(old self, now)
   claim @cable == old @cable and @sticking_rise == old @sticking_rise and @start == old @start
 
   match @grip {
-    :free => @look_for_snag(now)
+    :free => {
+      @look_for_snag(now)
+
+      // The probe may have risen since the last sample, before it caught. A pull can't have taken
+      // it down, so a deeper sample only shows that the data sheet is off.
+      if @is_stuck() { @depth = min(@depth, own_depth) }
+    }
     :stuck(spell) => if @is_over(spell, now) {
       @grip = :free
       @foot = now

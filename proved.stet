@@ -114,7 +114,9 @@ spec fn keeps_readings(aligner: Aligner, before: Aligner, sensor: Size, depths: 
 // Leg.place_at claims.
 pub fn while_stuck(edit aligner: Aligner, calls: [Call], sensor: Size, row: Int) {
   require sensor < aligner.sensor_count()
-  proved require aligner.waiting_count() == 0 and has_no_timed_readings(calls)
+  proved require aligner.is_stuck()
+    and aligner.waiting_count() == 0
+    and has_no_timed_readings(calls)
   proved require every call in calls { call is not :correct_depth(_) }
   claim if row <= aligner.next and row != (old aligner).row_of(sensor) {
     identical(aligner.cell(sensor, row), (old aligner).cell(sensor, row))
@@ -122,7 +124,7 @@ pub fn while_stuck(edit aligner: Aligner, calls: [Call], sensor: Size, row: Int)
 
   var values = aligner.blank_row()
   for call in calls {
-    invariant aligner.waiting_count() == 0
+    invariant aligner.is_stuck() and aligner.waiting_count() == 0
     invariant aligner.row_of(sensor) == (old aligner).row_of(sensor)
     invariant if row <= aligner.next and row != aligner.row_of(sensor) {
       identical(aligner.cell(sensor, row), (old aligner).cell(sensor, row))

@@ -112,8 +112,7 @@ test "a stuck probe's readings share a row through corrections" {
     calls += [:correct_depth(amount * millimetre), :record(1, 7.0)]
   }
 
-  expect depths_while_stuck(edit aligner, calls, 1)
-    == [5_000_200 * millimetre, 5_000_210 * millimetre, 5_000_210 * millimetre]
+  expect depths_while_stuck(edit aligner, calls, 1) == [5_000_199_982, 5_000_209_982, 5_000_209_982]
 }
 
 test "a corrected log and a plain one are judged alike" {

@@ -19,7 +19,7 @@ pub fn Aligner.move_at(edit self, time: Int, length: Int, tension: Int) fails Pr
       and time > kept.latest().time)
   claim if fails { identical(self, old self) }
   claim @is_finished == old @is_finished and @highest == min(old @highest, @depth())
-  claim if @is_stuck() { @depth() == (old self).depth() }
+  claim if @is_stuck() { @is_held_after(old self) }
   claim if @is_doubted() { identical(self, Aligner { ..old self, screen: @screen }) }
   claim if succeeds { @has_screen_after(old self, length, tension) }
   claim if succeeds and not @is_doubted() and not @is_stuck() { @has_depth_of(length, tension) }

@@ -87,14 +87,14 @@ test "a fraction of a newton of cable counts toward slack" {
 test "a doubted sample doesn't free a stuck probe" {
   var run = Run.new(usual)
   expect run.believes(2_999_838 * millimetre, 15_300)
-  expect run.aligner.is_stuck() and run.aligner.depth() == bottom
+  expect run.aligner.is_stuck() and run.aligner.depth() == 2_999_999_991
   expect run.aligner.record(0, 1.0) == :filed
 
   expect not run.believes(2_999_838 * millimetre, 0) and run.aligner.is_stuck()
   expect run.aligner.record(0, 50.0) == :no_depth
 
   expect run.believes(2_999_784 * millimetre, 15_400)
-  expect run.aligner.is_stuck() and run.aligner.depth() == bottom
+  expect run.aligner.is_stuck() and run.aligner.depth() == 2_999_999_991
   expect run.aligner.record(0, 3.0) == :filed
   run.finish()
   expect run.rows.last() == (3_000_000, :stuck(2.0))

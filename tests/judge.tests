@@ -46,7 +46,10 @@ pub fn Judge.spell(self) -> Int? {
 
 pub fn Judge.is_doubted(self) -> Bool { not @doubted.is_empty() }
 
-pub fn Judge.depth(self) -> Int { @own_depth(@samples[@free]) }
+pub fn Judge.depth(self) -> Int {
+  last_free = @own_depth(@samples[@free])
+  if @is_stuck() { min(last_free, @own_depth(@samples[@free + 1])) } else { last_free }
+}
 
 fn Judge.own_depth(self, sample: Sample) -> Int {
   first = @samples[0]

@@ -162,7 +162,7 @@ test "a reading needs kept samples on either side, within the longest gap" {
 test "readings taken while stuck stay at one depth, though they arrive after the probe is free" {
   var run = Run.new()
   run.sample(second, 2_999_838, 15_300)
-  expect run.aligner.is_stuck() and run.aligner.depth() == bottom
+  expect run.aligner.is_stuck() and run.aligner.depth() == 2_999_999_991
   run.sample(2 * second, 2_999_600)
   run.sample(3 * second, 2_999_400)
   for (time, reading) in [(1_250, 1), (1_750, 3), (2_000, 5), (2_500, 7)] {
