@@ -62,9 +62,20 @@ fn Cable.is_tightened(self, since: Winch, now: Winch) -> Bool {
 
 // A snag can only turn the cable that's wound in into stretch. If over twice that is gained, the
 // probe is sinking or a tension is false.
-fn Cable.outruns_winch(self, since: Winch, now: Winch) -> Bool {
-  (now.tension - since.tension) * @picometres_per_newton(now.length)
-    > 2 * (since.length - now.length) * picometres_per_micrometre
+//
+// A length that's smoothed or coarse can stand still in mid-pull, so a rise can wait to be judged
+// when more is wound in. But it can't go far past the sticking rise meanwhile, or the probe could
+// travel too far once it's held.
+fn Cable.rules_out_snag(
+  self,
+  since: Winch,
+  now: Winch,
+  sticking_rise: Rise,
+  is_winding: Bool,
+) -> Bool {
+  stretch = (now.tension - since.tension) * @picometres_per_newton(now.length)
+  wound_in = (since.length - now.length) * picometres_per_micrometre
+  stretch > 2 * wound_in or (not is_winding and @lead(since, now, spare: -sticking_rise) > 0)
 }
 
 // Of the samples in one spell of sticking, the one from before the tension began to rise, and the
@@ -90,6 +101,11 @@ pub type Tracker {
   internal readonly grip: Grip = :free,
   pub readonly depth: Depth,
 }
+  // A pull is judged by the time that twice the stretch of the sticking rise has been wound in.
+  claim if @grip is :free {
+    (@mark.length - @length) * 1_000_000
+      <= 2 * @cable.stretch_of(@sticking_rise, Winch { ..@mark, length: @length })
+  }
 
 pub fn Tracker.new(cable: Cable, sticking_rise: Rise, start: Winch) -> Tracker {
   claim result.is_calm_at(start)
@@ -130,48 +146,45 @@ pub fn Tracker.update(edit self, now: Winch, own_depth: Depth) {
       // it down, so a deeper sample only shows that the data sheet is off.
       if @is_stuck() { @depth = min(@depth, own_depth) }
     }
-    :stuck(spell) => if @is_over(spell, now) {
-      @grip = :free
-      @foot = now
-      @mark = now
-    } else {
-      if @cable.is_tightened(spell.peak, now) { @grip = :stuck(Spell { ..spell, peak: now }) }
-      if @cable.lead(@mark, now) > 0 { @mark = now }
-    }
+    :stuck(spell) => @follow_spell(spell, now)
   }
 
-  @length = now.length
   if not @is_stuck() { @depth = own_depth }
 }
 
 fn Tracker.look_for_snag(edit self, now: Winch) {
+  is_winding = now.length < @length
+  @length = now.length
   if not @cable.is_tightened(@mark, now) {
     if not @cable.is_tightened(@foot, now) { @foot = now }
 
     // A rise that was set aside, but hasn't lasted, was noise. It mustn't hide a slow pull.
     @mark = if now.tension - @foot.tension < @sticking_rise { @foot } else { now }
-  } else if now.tension - @mark.tension >= @sticking_rise {
-    @judge_rise(now)
-  } else if @foot != @mark and now.length == @foot.length {
-    // This is more of the rise that was set aside, under a winch that still hasn't turned.
+  } else if now.tension - @mark.tension < @sticking_rise {
+    // If the winch still hasn't turned, this is more of the rise that was set aside.
+    if @foot != @mark and now.length == @foot.length { @mark = now }
+  } else if @cable.rules_out_snag(@mark, now, @sticking_rise, is_winding) {
+    // The rise is set aside, so that cable that's wound in later can't explain it.
+    @foot = @mark
+    @mark = now
+  } else if is_winding {
+    @grip = :stuck(Spell { calm: @mark, peak: now })
     @mark = now
   }
 }
 
-fn Tracker.judge_rise(edit self, now: Winch) {
-  is_pull = not @cable.outruns_winch(@mark, now)
-  if is_pull and now.length < @length {
-    @grip = :stuck(Spell { calm: @mark, peak: now })
-  } else if is_pull and @cable.lead(@mark, now, spare: -@sticking_rise) <= 0 {
-    // A length that's smoothed or coarse can stand still in mid-pull, so this waits for more cable.
-    // Waiting at a much higher tension would let the probe travel too far once it's held.
-    return
-  } else {
-    // The rise is set aside, so that cable that's wound in later can't explain it.
-    @foot = @mark
-  }
+fn Tracker.follow_spell(edit self, spell: Spell, now: Winch) {
+  proved require @is_stuck()
 
-  @mark = now
+  @length = now.length
+  if @is_over(spell, now) {
+    @grip = :free
+    @foot = now
+    @mark = now
+  } else {
+    if @cable.is_tightened(spell.peak, now) { @grip = :stuck(Spell { ..spell, peak: now }) }
+    if @cable.lead(@mark, now) > 0 { @mark = now }
+  }
 }
 
 fn Tracker.is_over(self, spell: Spell, now: Winch) -> Bool {
@@ -277,6 +290,7 @@ internal spec fn Tracker.follows_from(self, before: Tracker, now: Winch) -> Bool
       if stays_stuck {
         @grip == :stuck(Spell { calm, peak: if @cable.is_pulled(peak, now) { now } else { peak } })
           and @mark == if @cable.could_be_still(mark, now, 0) { now } else { mark }
+          and @foot == foot
       } else {
         @is_calm_at(now)
       }

@@ -460,7 +460,8 @@ pub fn ends_by_sticking(settings: Settings, samples: [Winch], last: Winch) -> Bo
 
   var aligner = Aligner.new(settings, samples[0].length, samples[0].tension)
   for index in 1..samples.size {
-    invariant any earlier in 0..index { aligner.tracker.mark == samples[earlier] }
+    invariant aligner.tracker.length == samples[index - 1].length
+    invariant samples.has(aligner.tracker.mark) and samples.has(aligner.tracker.foot)
 
     move_believed(edit aligner, samples[index])
   }
@@ -474,11 +475,25 @@ pub fn ends_by_sticking(settings: Settings, samples: [Winch], last: Winch) -> Bo
 // long as it goes on rising. The first sample is the one that the aligner is at.
 pub fn on_a_snag(edit aligner: Aligner, samples: [Winch]) {
   spec enough = old aligner.tracker.sticking_rise
-  proved require samples.size > 0 and aligner.tracker.is_calm_at(samples[0])
+  spec foot = old aligner.tracker.foot
+  proved require samples.size > 0 and aligner.tracker.is_free_with(foot, samples[0])
+  proved require aligner.tracker.length == samples[0].length
   proved require every index in 1..samples.size {
     aligner.tracker.cable.is_pulled(samples[0], samples[index])
       and aligner.tracker.cable.is_pulled(samples[index - 1], samples[index])
   }
+
+  // The winch has to explain the rise, but only at the sample that reaches the sticking rise.
+  proved require every index in 1..samples.size {
+    if samples[index - 1].tension < samples[0].tension + enough <= samples[index].tension {
+      samples[index].length < samples[index - 1].length
+        and aligner.tracker.cable.winch_explains(samples[0], samples[index])
+    }
+  }
+
+  // Nor can it be more of a rise that was set aside, with still no cable wound in.
+  proved require foot == samples[0]
+    or every index in 1..samples.size { samples[index].length != foot.length }
 
   claim succeeds or refuses_move_to(aligner) or aligner.is_doubted()
   claim if succeeds {
@@ -490,7 +505,8 @@ pub fn on_a_snag(edit aligner: Aligner, samples: [Winch]) {
       aligner.tracker.grip == :stuck(Spell { calm: samples[0], peak: samples[index - 1] })
         and aligner.tracker.mark == samples[index - 1]
     } else {
-      aligner.tracker.is_calm_at(samples[0])
+      aligner.tracker.is_free_with(foot, samples[0])
+        and aligner.tracker.length == samples[index - 1].length
     }
 
     move_believed(edit aligner, samples[index])
@@ -601,7 +617,7 @@ pub fn one_spell(edit aligner: Aligner, last_free: Winch, samples: [Winch]) -> S
   spec calm = aligner.tracker.mark
   for index, sample in samples {
     invariant if index == 0 {
-      aligner.tracker.is_calm_at(calm)
+      not aligner.is_stuck() and aligner.tracker.mark == calm
     } else {
       aligner.tracker.grip is :stuck(spell) and spell.calm == calm
     }
@@ -628,8 +644,12 @@ proof fn calm_is_near_last_free(
   last_free: Winch,
   now: Winch,
 ) {
-  require last_free == calm
-    or (cable.is_pulled(calm, last_free) and last_free.tension < calm.tension + enough)
+  require 0
+    <= (calm.length - last_free.length) * 1_000_000
+    <= 2 * cable.stretch_of(enough, last_free)
+  require last_free.tension >= calm.tension
+  require not cable.can_absorb(calm, last_free, last_free.tension - calm.tension - enough)
+  require now.tension > calm.tension
   require now.length <= calm.length
   require cable.is_pulled(calm, now)
     or cable.can_absorb(calm, now, now.tension - calm.tension + enough)
