@@ -74,10 +74,11 @@ A released row can't be recalled, so one false sample can spoil metres of a log.
 
 **Set `slack_drop` below the probe's weight in the well's fluid,** or a slack cable may never reach it. Set it above all that a moving probe can lose: twice its drag on a reversal, plus the load cell's noise, plus the error in the cable's weight over the whole log. For 200 N of drag, 20 N of noise and 3 km of a 4,000 N/km cable that may be 5% off, that's 1,020 N, so 1,500 suits a 3 kN probe.
 
-**Set `max_jump` above the furthest that the probe can go between two samples,** as it flies off a snag, plus the stretch of the load cell's noise. A probe that goes further at every sample is doubted until it slows down. Otherwise keep it small, and within `reversal_margin` if you can, so that a false jump that gets through is no worse than a reversal for the readings that follow.
+**Set `max_jump` above the furthest that the probe can go between two samples,** as it flies off a snag, plus the stretch of the load cell's noise. A probe that goes further at every sample is doubted until it slows down. Otherwise keep it small, and within `reversal_margin` if you can, so that one false jump that gets through can't release the row that the probe was at.
 
 The settings have limits.
-- **A false jump that's small, or that lasts three samples, is believed.** So still drop a sample that your telemetry knows to be bad.
+- **A false jump that's small, or that lasts three samples, is believed.** Its readings are filed at the false depth. So still drop a sample that your telemetry knows to be bad.
+- **A false jump that's believed can have the next two true samples doubted,** since jumps are then measured from it. With a `max_jump` of 1 m, a false 3,000.95 m has a true 2,999.9 m and 2,999.8 m doubted. Their readings are `:no_depth`, as are all timed readings from between the false sample and the next that's believed.
 - **A `slack_drop` that drag or a wrong cable weight can reach loses good readings,** for as long as the tension stays that low. With a wrong weight, that can be the rest of the log.
 - The start is always believed, and slack is measured from it, so start on a good sample.
 - Picking a probe up from a ledge raises the tension while it stands still, so it can be judged stuck there, like a pick-up against drag.
@@ -151,7 +152,10 @@ That memory is allocated at the start, and doesn't count toward `max_cells`.
 
 Timing has limits.
 - **`reversal_margin` has to cover the probe's travel during a reading's delay,** on top of any reversal, since rows don't wait for readings. At 0.5 m/s, half a second's delay needs 250 mm more.
-- **A false time far in the future is believed.** After a believed sample with one, the readings that were waiting are lost, and every true sample fails with `:time_not_later`. A reading with one takes up room until `finish`. So check times against your own clock first.
+- **A false time far in the future is believed.** After a believed sample with one, the readings that were waiting are lost, and every true sample fails with `:time_not_later`. A reading with one takes up room until `finish`.
+- **A false time that's only a little ahead misplaces readings, and none is counted as lost.** That's so if it's within `max_gap` of the last believed sample. The true samples up to that time fail with `:time_not_later`, but their readings are still `:filed`, as if the probe had taken that long to get there. At 0.5 m/s, a sample from 0.1 s that's stamped 1.6 s puts them all in one measured row, up to 800 mm off.
+
+The package can't know which time is false. So **check each time against your own clock first,** drop a sample or a reading whose time is ahead of it, and keep `max_gap` short. If a sample that you trust fails with `:time_not_later`, the last believed one's time may be false. Record nothing until another is believed, and then only the readings from its time on. Distrust the values already filed between the believed samples on either side of the false one.
 
 ## Correcting the depth at a marker
 The depth drifts over a long log. With the cable's weight a tenth off, values in a 3 km well are misplaced by up to 18 cm. When a marker whose depth you know shows up in the rows, such as a casing collar, **the correction is its known depth minus the depth of its row.**

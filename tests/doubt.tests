@@ -201,3 +201,15 @@ test "a stuck probe's jumps are measured from the last sample's own depth, not t
   expect run.aligner.is_stuck() and run.aligner.depth() == bottom
   expect not run.believes(bottom)
 }
+
+test "a false length that gets through can have the next two true samples doubted" {
+  var run = Run.new(Settings { ..usual, reversal_margin: metre, slack_drop: 1_500 })
+  expect run.believes(3_000_950 * millimetre)
+  for index, millimetres in [2_999_900, 2_999_800, 2_999_700] {
+    expect run.believes(millimetres * millimetre) == (index == 2)
+    expect run.aligner.record(0, F32(index + 1)) == if index == 2 { :filed } else { :no_depth }
+  }
+
+  run.finish()
+  expect run.filled_rows() == [(2_999_700, :measured(3.0))]
+}

@@ -264,3 +264,21 @@ test "settled readings keep until their rows are taken, even if their samples ar
   expect run.finish() == [(2_995_000, :measured(1.0)), (2_985_000, :measured(2.0))]
   expect run.rows.size == 201 and run.counts() == (0, 0)
 }
+
+test "a false time within the longest gap has samples refused, and readings misplaced" {
+  var run = Run.new()
+
+  // The probe rises 50 mm in each tenth of a second, and this sample is really from the first.
+  run.sample(1_600 * millisecond, 2_999_950)
+  for tenths in 2..=16 {
+    time = tenths * 100 * millisecond
+    expect run.sample(time, 3_000_000 - 50 * tenths) fails :time_not_later
+    expect run.read(time, 1.0) == :filed
+  }
+
+  // This reading was taken at 2,999.175 m, but the line to the next sample starts at the false one.
+  run.sample(1_700 * millisecond, 2_999_150)
+  expect run.read(1_650 * millisecond, 2.0) == :filed
+  expect run.finish() == [(3_000_000, :measured(1.0)), (2_999_600, :measured(2.0))]
+  expect run.counts() == (0, 0)
+}
