@@ -52,11 +52,18 @@ demo/main.stet is a fuller program, which logs a simulated well with a reversal 
 ## Depth and sticking
 `Cable` comes from the cable's data sheet: `stretch` in micrometres per kilometre per newton, and `weight` in newtons per kilometre in the well's fluid. Tension beyond what the cable's weight explains is turned into stretch, and added to the length. So the probe's depth stays put from the moment that it catches, before the tension has risen far enough to be sure.
 
-The probe is judged stuck once the tension has risen by `sticking_rise`, with more than half of the cable that was wound in going into stretch. Its depth is then held until the tension stops rising as cable is wound in, or drops by more than easing the cable explains, or the cable is paid out past where the pull began. Set `sticking_rise` above the whole swing of the load cell's noise.
+The probe is judged stuck once the tension has risen by `sticking_rise`, if the stretch of that rise is more than half of the cable that was wound in during it, and no more than twice. A steeper rise means that the probe is sinking or a tension was false. So it's set aside, and the probe stays free, at its length plus stretch. Only a sample that winds cable in can have a free probe judged stuck.
+
+A stuck probe is held at the shallower of its depth just before and that sample's length plus stretch, and rows fall due as if it had moved there. It's held until the tension stops rising as cable is wound in, or drops by more than easing the cable explains, or the cable is paid out past where the pull began. Set `sticking_rise` above the whole swing of the load cell's noise.
 
 **A probe that moves off gently travels some way before it's judged free.** Under a steady tension, or pulls to the same tension with easing in between, that's twice the stretch of `sticking_rise`, which is 216 mm for 200 N on 3 km of cable with a `stretch` of 180, and grows with depth. If the tension keeps rising as it creeps along, or it's worked loose at well under the hardest pull, add up to the stretch of the tension that the snag has added, which can be metres. Its readings from that way go to the row where it stuck, marked `:stuck`, and the rows that it passed are `:missing`.
 
-If the data sheet overstates the stretch more than twofold, easing the cable can free a probe that hasn't moved.
+The winch can't always tell what the probe did.
+- **A `stretch` that's more than twofold off, either way, can hide a snag.** The still probe's readings are then spread over rows as `:measured`. If it's overstated by that much, easing the cable can also free a probe that hasn't moved.
+- **A stuck probe that comes free and catches again between two samples can stay held at the first snag.** So can one that sinks after it's judged stuck.
+- **Sinking or a false tension can pass for a snag** if the winch winds in at least half of its stretch meanwhile. After a false low tension, the probe is then held at that false depth. A steep rise that's short of `sticking_rise` isn't set aside, so noise can complete it soon after.
+- **A false tension that's believed, high or low, moves a free probe's depth for that sample.** It can also free a stuck probe, whose readings are then `:measured`, at its length plus stretch, until the pull rises by another `sticking_rise`.
+- **A snag can be noticed late** if its rise is set aside, since it may then need another. That can happen just after sinking, if the tension climbs while the winch pauses, or with noise that swings by over a third of `sticking_rise`.
 
 Turning round raises the tension by twice the probe's drag while the probe stands still. If that reaches `sticking_rise`, the pick-up after a reversal is judged stuck, and costs that travel. To avoid it, set `sticking_rise` above twice the drag plus the noise.
 
@@ -74,7 +81,7 @@ A released row can't be recalled, so one false sample can spoil metres of a log.
 
 **Set `slack_drop` below the probe's weight in the well's fluid,** or a slack cable may never reach it. Set it above all that a moving probe can lose: twice its drag on a reversal, plus the load cell's noise, plus the error in the cable's weight over the whole log. For 200 N of drag, 20 N of noise and 3 km of a 4,000 N/km cable that may be 5% off, that's 1,020 N, so 1,500 suits a 3 kN probe.
 
-**Set `max_jump` above the furthest that the probe can go between two samples,** as it flies off a snag, plus the stretch of the load cell's noise. A probe that goes further at every sample is doubted until it slows down. Otherwise keep it small, and within `reversal_margin` if you can, so that one false jump that gets through can't release the row that the probe was at.
+**Set `max_jump` above the furthest that the probe can go between two samples,** as it flies off a snag, plus the stretch of the load cell's noise. A probe that goes further at every sample is doubted until it slows down. Otherwise keep it small, and within `reversal_margin` if you can, so that one false jump that gets through can't release the row that a free probe was at.
 
 The settings have limits.
 - **A false jump that's small, or that lasts three samples, is believed.** Its readings are filed at the false depth. So still drop a sample that your telemetry knows to be bad.
@@ -227,13 +234,14 @@ These hold for every probe and any series of calls. "Depth" here is the depth th
 
 **Depth and sticking,** where only the samples that are believed count
 
-It's proved that a stuck probe's depth is held, but not that it's held where the probe caught. The depth that's held is the one from just before the sample that judged it stuck. After a gap in the samples or a falsely low tension, that can be metres off, and readings are still filed there. REVIEWS.md has examples.
+It's proved where a stuck probe is held, but not that it really caught there. "Depth and sticking" above has the limits.
 - After a move that leaves the probe judged free, its depth is the length that you gave plus the stretch from the tension that you gave, less what the start and the cable's weight explain, plus the total of the corrections. Rounding costs at most a micrometre, plus the stretch of one newton and of one millimetre of cable.
-- From when the probe is judged stuck until it's next judged free, no sample changes its depth, and all of a sensor's untimed readings go to one row, whatever corrections are tried.
+- When a sample first judges the probe stuck, it's held at the shallower of the depth just before and that sample's length plus stretch, both with any corrections. So it's never first held deeper than that sample puts it.
+- From then until it's next judged free, no sample changes its depth, and all of a sensor's untimed readings go to one row, whatever corrections are tried.
 - A timed reading from that spell gets the held depth, or no depth. With timing, no correction moves a stuck probe's sensor to another row.
 - Each move judges the probe stuck or free exactly as `Tracker.follows_from` in motion.stet says. The next five rules follow from that.
-- A free probe is never judged stuck unless the tension has risen by `sticking_rise`.
-- In a steady pull on a snag, the probe is judged stuck as soon as the tension has risen by `sticking_rise`. A pull is steady if the tension rises at every sample, no cable is paid out, and over half of what's wound in goes into stretch, both at each sample and since the pull began.
+- A free probe is never judged stuck unless the tension has risen by `sticking_rise` since some earlier sample, with a stretch of at most twice the cable wound in since then. Nor is it by a sample that winds none in.
+- In a steady pull on a snag, the probe is judged stuck as soon as the tension has risen by `sticking_rise`. A pull is steady if the tension rises at every sample, no cable is paid out, and over half of what's wound in goes into stretch, both at each sample and since the pull began. The sample that reaches `sticking_rise` also has to wind some in, with a stretch of at most twice all that the pull has wound in. The pull is counted from where the tension began to rise. If that's the end of a rise that was set aside under a still winch, its first sample has to wind some in too.
 - If the tension then rises no further and the winch goes on winding in, the probe is freed by the time that twice the stretch of `sticking_rise` has been wound in.
 - However the cable is eased after the hardest pull, the probe is freed once the tension is `sticking_rise` too low for it to have stayed put since then. Staying put means that the stretch has grown by at least half of any cable wound in, or shrunk by at most twice any paid out. A later pull only becomes the hardest if over half of the further cable goes into stretch.
 - Whatever the winch does, the probe is only judged stuck while the cable is near the length that it had when the probe was last free. It's longer by at most twice the stretch of `sticking_rise`, and shorter by less than twice the stretch of (the tension that's been added + 2 × `sticking_rise`).
@@ -249,8 +257,8 @@ It's proved that a stuck probe's depth is held, but not that it's held where the
 The size of the list that's passed to `next_row` is checked on each call, and a wrong one panics.
 
 ## What's only tested
-- That a real probe is where the aligner says, and how far it really travels while its depth is held. The proofs stop at the length, the tension and the data sheet. The rest is tested on the simulated well, with noise, light and heavy drag, and a data sheet that's a fifth off. That well follows the same physics as the code, and no real well's data has been tried. A stuck probe's depth can be wrong after a gap or a falsely low tension, as said above.
-- That a snag is noticed through noise, since the proof needs the tension to rise at every sample. Likewise, that a probe that's pulled and eased stays judged stuck until it moves, and is soon freed if it slides off after the cable has been eased.
+- That a real probe is where the aligner says, and how far it really travels while its depth is held. The proofs stop at the length, the tension and the data sheet. The rest is tested on the simulated well, with noise, light and heavy drag, and a data sheet that's a fifth off. That well follows the same physics as the code, and no real well's data has been tried. Other drawn logs have a probe that sinks, one that catches in a gap, and a false tension that's believed.
+- That a snag is noticed through noise, since the proof needs the tension to rise at every sample. That's tested on a slow pull, with a swing of up to just under `sticking_rise` and a data sheet that's a fifth off. Likewise, that a probe that's pulled and eased stays judged stuck until it moves, and is soon freed if it slides off after the cable has been eased.
 - That the samples that are doubted are the false ones. That's tested by putting false samples, slack and gaps into the simulated well's log, and by setting a probe on a ledge.
 - That doubt leaves no trace in a log with timed readings. The readings that are left out are then those between the believed samples on either side of a doubted one, and any that had no room.
 - That a reading that waited adds its own value to its row's sum, and the order that those are added in. Its row, its mark and that it counts once are proved.

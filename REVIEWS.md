@@ -1,5 +1,7 @@
 # Reviews
 
+Each review describes the commit that it names. Bugs 1 to 3 have since been fixed, within the limits that README.md gives. Bug 4 and items 10 and 11 are now among those limits, and the owner has confirmed item 3.
+
 ## 2027-01-08, at 309ade4
 
 ### What was tried

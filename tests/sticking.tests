@@ -184,6 +184,14 @@ test "a probe is held at the depth just before, if that's the shallower" {
   expect run.sticks(2_999_530, 14_500) and run.is_at(2_999_260)
 }
 
+test "a probe that comes free and catches again between two samples stays held at the first snag" {
+  var run = Run.new()
+  expect run.sticks(2_999_460, 16_000)
+
+  // This sample's length plus stretch is 2,999.2 m.
+  expect run.sticks(2_997_300, 18_522) and run.is_at(3_000_000)
+}
+
 // The tests below know the cable's physics, and nothing of the rule for judging it.
 const micrometres_per_newton = 540
 
