@@ -286,6 +286,9 @@ pub fn with_and_without_time(edit timed: Aligner, edit plain: Aligner, time: Int
 
   timed.move_at(time, sample.length, sample.tension)
   plain.move_to(sample.length, sample.tension)
+
+  // Without this step, the search is long.
+  prove identical(timed.tracker, plain.tracker)
 }
 
 // A correction never changes which samples are doubted, or when the probe is judged stuck. The
