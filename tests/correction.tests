@@ -1,55 +1,9 @@
 // Corrections to the depth in mid-log.
-import depth_aligner {
-  Aligner, Cable, Filing, Settings, TimedFiling, Timing, Value, metre, millimetre, millisecond,
-  second,
-}
-
-const bottom = 3_000 * metre
-const steady = 15_000
-
-const usual = Settings {
-  offsets: [0],
-  step: 100 * millimetre,
-  reversal_margin: metre,
-  cable: Cable { stretch: 180, weight: 0 },
-  sticking_rise: 200,
-}
-
-// An aligner, and the rows that it has released. Lengths and depths here are in millimetres.
-data Run { aligner: Aligner, rows: List<(Int, List<Value>)> = [] }
-
-fn Run.new(settings: Settings = usual) -> Run {
-  Run { aligner: Aligner.new(settings, bottom, steady) }
-}
-
-fn Run.take_rows(edit self) {
-  var values = @aligner.blank_row()
-  while @aligner.next_row(edit values) is some(depth) { @rows.push((depth / millimetre, values)) }
-}
-
-fn Run.sample(edit self, length: Int, tension: Int = steady) {
-  @aligner.move_to(length * millimetre, tension)
-  @take_rows()
-}
-
-fn Run.correct(edit self, amount: Int) {
-  @aligner.correct_depth(amount * millimetre)
-  @take_rows()
-}
-
-fn Run.read(edit self, reading: F32, sensor: Int = 0) -> Filing { @aligner.record(sensor, reading) }
-
-fn Run.is_at(self, depth: Int) -> Bool { @aligner.depth() == depth * millimetre }
-
-// Finishes the log, and returns the values that a sensor has in it.
-fn Run.finish(edit self, sensor: Int = 0) -> List<(Int, Value)> {
-  @aligner.finish()
-  @take_rows()
-  @rows.map(row => (row.0, row.1[sensor])).filter(row => row.1 is not :missing)
-}
+import depth_aligner { Settings, metre, millimetre, millisecond, second }
+import ./run { Run, bottom, timed, usual }
 
 test "a correction moves the probe at once, and is added to later samples" {
-  var run = Run.new()
+  var run = Run.new(usual)
   run.sample(2_999_800)
   expect run.read(1.0) == :filed
   run.correct(-200)
@@ -63,7 +17,7 @@ test "a correction moves the probe at once, and is added to later samples" {
 }
 
 test "a deeper correction goes back over rows, as a reversal does" {
-  var run = Run.new()
+  var run = Run.new(usual)
   run.sample(2_999_800)
   expect run.read(1.0) == :filed
   run.sample(2_999_500)
@@ -118,7 +72,7 @@ test "a jump is measured without the correction" {
 }
 
 test "stretch is worked out from the winch's own length" {
-  var run = Run.new()
+  var run = Run.new(usual)
   run.correct(-100_000)
   run.sample(3_000_000, 15_100)
   expect run.is_at(2_900_054)
@@ -137,36 +91,21 @@ test "a correction in doubt moves the probe, and ends neither the doubt nor a ru
 }
 
 test "undoing a correction doesn't bring back the rows that it released" {
-  var run = Run.new()
+  var run = Run.new(usual)
   run.correct(-1_100)
   run.correct(1_100)
   expect run.is_at(3_000_000)
   expect run.read(1.0) == :too_late
 }
 
-const timed = Settings {
-  ..usual,
-  timing: Timing { start_time: 0, kept_samples: 4, max_waiting: 4, max_gap: 2 * second },
-}
-
-// Times here are in milliseconds.
-fn Run.sample_at(edit self, time: Int, length: Int, tension: Int = steady) {
-  @aligner.move_at(time * millisecond, length * millimetre, tension)
-  @take_rows()
-}
-
-fn Run.read_at(edit self, time: Int, reading: F32) -> TimedFiling {
-  @aligner.record_at(time * millisecond, 0, reading)
-}
-
 test "a reading between the last sample and the next is placed as if both were corrected" {
   var run = Run.new(timed)
-  run.sample_at(1_000, 2_999_800)
-  expect run.read_at(1_250, 1.0) == :waiting
+  run.sample_at(second, 2_999_800)
+  expect run.read_at(1_250 * millisecond, 1.0) == :waiting
   run.correct(-1_000)
-  expect run.read_at(1_500, 2.0) == :waiting
-  run.sample_at(2_000, 2_999_400)
-  expect run.read_at(1_750, 3.0) == :filed
+  expect run.read_at(1_500 * millisecond, 2.0) == :waiting
+  run.sample_at(2 * second, 2_999_400)
+  expect run.read_at(1_750 * millisecond, 3.0) == :filed
   expect run.finish()
     == [(2_998_700, :measured(1.0)), (2_998_600, :measured(2.0)), (2_998_500, :measured(3.0))]
   expect run.aligner.lost_count() == 0
@@ -175,12 +114,12 @@ test "a reading between the last sample and the next is placed as if both were c
 test "a reading from the last sample's time or before isn't corrected, whenever it arrives" {
   (time, depth) = each((1_000, 2_999_800), (500, 2_999_900))
   var run = Run.new(timed)
-  run.sample_at(1_000, 2_999_800)
-  expect run.read_at(time, 1.0) == :filed
+  run.sample_at(second, 2_999_800)
+  expect run.read_at(time * millisecond, 1.0) == :filed
   run.correct(-500)
-  expect run.read_at(time, 2.0) == :filed
-  run.sample_at(2_000, 2_999_600)
-  expect run.read_at(time, 6.0) == :filed
+  expect run.read_at(time * millisecond, 2.0) == :filed
+  run.sample_at(2 * second, 2_999_600)
+  expect run.read_at(time * millisecond, 6.0) == :filed
   expect run.finish() == [(depth, :measured(3.0))]
 }
 
@@ -188,12 +127,12 @@ test "a late reading gets just the corrections that were made before the sample 
   var run = Run.new(timed)
   run.correct(300)
   run.correct(-100)
-  run.sample_at(1_000, 2_999_800)
+  run.sample_at(second, 2_999_800)
   run.correct(-500)
-  run.sample_at(2_000, 2_999_600)
+  run.sample_at(2 * second, 2_999_600)
   run.correct(700)
-  expect run.read_at(500, 1.0) == :filed
-  expect run.read_at(1_500, 2.0) == :filed
+  expect run.read_at(500 * millisecond, 1.0) == :filed
+  expect run.read_at(1_500 * millisecond, 2.0) == :filed
   expect run.read(3.0) == :filed
   expect run.finish()
     == [(3_000_100, :measured(1.0)), (3_000_000, :measured(3.0)), (2_999_400, :measured(2.0))]
@@ -203,7 +142,7 @@ test "a late reading gets just the corrections that were made before the sample 
 const pulling = 15_400
 
 test "a correction that would spread a stuck probe's readings is refused until it's free" {
-  var run = Run.new()
+  var run = Run.new(usual)
   run.sample(2_999_800, pulling)
   expect run.read(1.0) == :filed
   expect run.correct(each(-300, -51, 50)) fails :probe_stuck
@@ -218,7 +157,7 @@ test "a correction that would spread a stuck probe's readings is refused until i
 }
 
 test "a stuck probe can be corrected until it has taken a reading" {
-  var run = Run.new()
+  var run = Run.new(usual)
   expect run.read(1.0) == :filed
   run.sample(2_999_800, pulling)
   run.correct(-300)
@@ -253,12 +192,15 @@ test "a probe that sticks again at a row that has gone can be corrected" {
 
 test "with timing, a stuck probe keeps its row for the readings that are yet to arrive" {
   var run = Run.new(timed)
-  run.sample_at(1_000, 2_999_800, pulling)
+  run.sample_at(second, 2_999_800, pulling)
   expect run.correct(-300) fails :probe_stuck
   run.correct(each(0, -50))
-  run.sample_at(2_000, 2_999_800, pulling)
-  run.sample_at(3_000, 2_999_800)
+  run.sample_at(2 * second, 2_999_800, pulling)
+  run.sample_at(3 * second, 2_999_800)
   run.correct(-300)
-  for time in [1_000, 1_500, 2_000, 2_500] { expect run.read_at(time, F32(time)) == :filed }
+  for time in [1_000, 1_500, 2_000, 2_500] {
+    expect run.read_at(time * millisecond, F32(time)) == :filed
+  }
+
   expect run.finish() == [(3_000_000, :stuck(1_750.0))]
 }
