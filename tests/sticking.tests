@@ -1,87 +1,45 @@
 // When a free probe is judged stuck, and where it's then held.
-import depth_aligner {
-  Aligner, Cable, Settings, Timing, Value, metre, millimetre, millisecond, second,
-}
+import depth_aligner { Aligner, Cable, Settings, metre, millimetre, millisecond, second }
 import random
+import ./run { Run, bottom, doubting, steady, timing }
 
-const bottom = 3_000 * metre
-const steady = 15_000
-
-// At the bottom, this cable stretches by 0.54 mm for each newton.
-const usual = Settings {
-  offsets: [0],
-  step: 100 * millimetre,
-  reversal_margin: metre,
-  cable: Cable { stretch: 180, weight: 0 },
-  sticking_rise: 200,
-  slack_drop: 1_500,
-  max_jump: metre,
-}
-
-// An aligner, and the values that it has released. Lengths and depths here are in millimetres.
-data Run { aligner: Aligner, rows: List<(Int, Value)> = [] }
-
-fn Run.new(settings: Settings = usual) -> Run {
-  Run { aligner: Aligner.new(settings, bottom, steady) }
-}
-
-fn Run.take_rows(edit self) {
-  var values = @aligner.blank_row()
-  while @aligner.next_row(edit values) is some(depth) {
-    if values[0] is not :missing { @rows.push((depth / millimetre, values[0])) }
-  }
-}
-
-// Reports a sample, takes the rows, and returns whether the probe is then judged stuck.
+// Reports a sample that has to be believed, and returns whether the probe is then judged stuck.
 fn Run.sticks(edit self, length: Int, tension: Int = steady) -> Bool {
-  @aligner.move_to(length * millimetre, tension)
+  @sample(length, tension)
   expect not @aligner.is_doubted()
-  @take_rows()
   @aligner.is_stuck()
 }
 
-fn Run.read(edit self, reading: F32) { expect @aligner.record(0, reading) == :filed }
-
-fn Run.is_at(self, depth: Int) -> Bool {
-  (@aligner.depth() - depth * millimetre).abs() < millimetre
-}
-
-fn Run.finish(edit self) -> List<(Int, Value)> {
-  @aligner.finish()
-  @take_rows()
-  @rows
-}
-
 test "a probe that hangs up in a reversal, and then slides down, is followed" {
-  var run = Run.new()
+  var run = Run.new(doubting)
   expect not run.sticks(3_000_540, 14_000)
-  run.read(1.0)
+  expect run.read(1.0) == :filed
   expect not run.sticks(3_000_540)
-  run.read(9.0)
+  expect run.read(9.0) == :filed
   expect not run.sticks(3_000_440)
-  run.read(8.0)
+  expect run.read(8.0) == :filed
   expect run.finish()
     == [(3_000_500, :measured(9.0)), (3_000_400, :measured(8.0)), (3_000_000, :measured(1.0))]
 }
 
 test "a probe that slides down slowly is followed" {
-  var run = Run.new()
+  var run = Run.new(doubting)
   for count in 0..=50 {
     expect not run.sticks(3_000_540, 14_000 + 20 * count)
-    if count == 25 { expect run.is_at(3_000_270) }
+    if count == 25 { expect run.is_near(3_000_270) }
   }
 
-  expect run.is_at(3_000_540)
+  expect run.is_near(3_000_540)
 }
 
 test "a probe that flies off a snag and settles back isn't judged stuck again" {
-  var run = Run.new()
+  var run = Run.new(doubting)
   expect run.sticks(2_999_460, 16_000)
   expect not run.sticks(2_999_450, 14_260)
   expect not run.sticks(2_999_440, 14_700)
   for index, length in [2_999_430, 2_999_330, 2_999_230] {
     expect not run.sticks(length)
-    run.read(F32(index + 1))
+    expect run.read(F32(index + 1)) == :filed
   }
 
   expect run.finish()
@@ -89,11 +47,11 @@ test "a probe that flies off a snag and settles back isn't judged stuck again" {
 }
 
 test "one low tension doesn't misplace the readings after it" {
-  var run = Run.new()
+  var run = Run.new(doubting)
   expect not run.sticks(2_999_900, 13_600)
   for index, length in [2_999_800, 2_999_700, 2_999_600, 2_999_500] {
     expect not run.sticks(length)
-    run.read(F32(index + 2))
+    expect run.read(F32(index + 2)) == :filed
   }
 
   expect run.finish() == [
@@ -105,36 +63,36 @@ test "one low tension doesn't misplace the readings after it" {
 }
 
 test "one low tension on a snag doesn't split its readings" {
-  var run = Run.new()
-  expect run.sticks(2_998_920, 17_000) and run.is_at(3_000_000)
-  run.read(1.0)
+  var run = Run.new(doubting)
+  expect run.sticks(2_998_920, 17_000) and run.is_near(3_000_000)
+  expect run.read(1.0) == :filed
   expect not run.sticks(2_998_920, 15_600)
   expect not run.sticks(2_998_920, 17_000)
-  expect run.sticks(2_998_380, 18_000) and run.is_at(3_000_000)
-  run.read(5.0)
+  expect run.sticks(2_998_380, 18_000) and run.is_near(3_000_000)
+  expect run.read(5.0) == :filed
   expect run.finish() == [(3_000_000, :stuck(3.0))]
 }
 
 test "a probe that slides down after a short pull isn't judged stuck" {
-  var run = Run.new()
+  var run = Run.new(doubting)
   expect not run.sticks(3_000_540, 14_000)
   expect not run.sticks(3_000_440, 14_185)
 
   // The winch stops, or pays a little out.
   length = each(3_000_440, 3_000_450)
   for tension in 14_200..=steady by each(20, 160) { expect not run.sticks(length, tension) }
-  expect run.is_at(length)
+  expect run.is_near(length)
 }
 
 test "a probe that catches between two samples is held where it caught" {
   shift = each(0, -300, 300)
-  var run = Run.new()
+  var run = Run.new(doubting)
   run.aligner.correct_depth(shift * millimetre)
   expect not run.sticks(2_999_900)
-  run.read(1.0)
+  expect run.read(1.0) == :filed
   for (length, tension) in [(2_998_900, 16_112), (2_998_890, 16_130)] {
-    expect run.sticks(length, tension) and run.is_at(2_999_500 + shift)
-    run.read(9.0)
+    expect run.sticks(length, tension) and run.is_near(2_999_500 + shift)
+    expect run.read(9.0) == :filed
   }
 
   expect run.finish() == [(2_999_900 + shift, :measured(1.0)), (2_999_500 + shift, :stuck(9.0))]
@@ -142,31 +100,24 @@ test "a probe that catches between two samples is held where it caught" {
 
 test "rows fall due as if the probe had moved to where it's held" {
   margin = each(400, 500)
-  var run = Run.new(Settings { ..usual, reversal_margin: margin * millimetre })
-  run.read(1.0)
+  var run = Run.new(Settings { ..doubting, reversal_margin: margin * millimetre })
+  expect run.read(1.0) == :filed
   expect run.sticks(2_998_900, 16_112)
-  expect run.rows.size == if margin == 400 { 1 } else { 0 }
-}
-
-const timed = Settings {
-  ..usual,
-  timing: Timing { start_time: 0, kept_samples: 4, max_waiting: 4, max_gap: 2 * second },
+  expect run.values().size == if margin == 400 { 1 } else { 0 }
 }
 
 fn Run.catch_between_timed_samples(edit self) {
   for index, (length, tension) in [(2_999_900, steady), (2_998_900, 16_112), (2_998_890, 16_130)] {
-    @aligner.move_at((index + 1) * second, length * millimetre, tension)
-    @take_rows()
+    @sample_at((index + 1) * second, length, tension)
   }
 }
 
 test "timed readings follow the probe to where it caught, whenever they arrive" {
-  var run = Run.new(timed)
+  var run = Run.new(Settings { ..doubting, timing })
   are_late = each(false, true)
   if are_late { run.catch_between_timed_samples() }
   for (time, reading) in [(1_000, 1), (1_500, 5), (2_000, 8), (2_500, 10)] {
-    expect run.aligner.record_at(time * millisecond, 0, F32(reading))
-      == if are_late { :filed } else { :waiting }
+    expect run.read_at(time * millisecond, F32(reading)) == if are_late { :filed } else { :waiting }
   }
 
   if not are_late { run.catch_between_timed_samples() }
@@ -176,20 +127,20 @@ test "timed readings follow the probe to where it caught, whenever they arrive" 
 }
 
 test "a probe is held at the depth just before, if that's the shallower" {
-  var run = Run.new()
+  var run = Run.new(doubting)
   expect run.sticks(2_999_500, 16_300) and run.aligner.depth() == bottom
 
-  run = Run.new()
+  run = Run.new(doubting)
   expect not run.sticks(2_999_900, 14_000) and not run.sticks(2_999_800, 14_000)
-  expect run.sticks(2_999_530, 14_500) and run.is_at(2_999_260)
+  expect run.sticks(2_999_530, 14_500) and run.is_near(2_999_260)
 }
 
 test "a probe that comes free and catches again between two samples stays held at the first snag" {
-  var run = Run.new()
+  var run = Run.new(doubting)
   expect run.sticks(2_999_460, 16_000)
 
   // This sample's length plus stretch is 2,999.2 m.
-  expect run.sticks(2_997_300, 18_522) and run.is_at(3_000_000)
+  expect run.sticks(2_997_300, 18_522) and run.is_near(3_000_000)
 }
 
 // The tests below know the cable's physics, and nothing of the rule for judging it.
@@ -201,7 +152,7 @@ const rounding = millimetre
 // The true length of the cable and depth of the probe, in micrometres.
 data Rig { aligner: Aligner, length: Int = bottom, depth: Int = bottom }
 
-fn Rig.new() -> Rig { Rig { aligner: Aligner.new(usual, bottom, steady) } }
+fn Rig.new() -> Rig { Rig { aligner: Aligner.new(doubting, bottom, steady) } }
 
 // The winch winds in this much, the probe rises by this much, and the load cell is this far off.
 fn Rig.sample(edit self, wound_in: Int, travel: Int, error: Int = 0) {
@@ -253,7 +204,7 @@ test "a snag is noticed through any noise that's allowed, with a data sheet that
 ) {
   cable = Cable { stretch: each(144, 180, 216), weight: 0 }
   var rng = random.new(seed)
-  var rig = Rig { aligner: Aligner.new(Settings { ..usual, cable }, bottom, steady) }
+  var rig = Rig { aligner: Aligner.new(Settings { ..doubting, cable }, bottom, steady) }
   swing = each(20, 100, 199)
   while not rig.aligner.is_stuck() {
     expect rig.depth - rig.length <= (200 + swing) * micrometres_per_newton
