@@ -1,6 +1,7 @@
 // When a free probe is judged stuck, and where it's then held.
-import depth_aligner { Aligner, Cable, Settings, metre, millimetre, millisecond, second }
+import depth_aligner { Cable, Settings, metre, millimetre, millisecond, second }
 import random
+import ./rig { Rig, micrometres_per_newton }
 import ./run { Run, bottom, doubting, steady, timing }
 
 // Reports a sample that has to be believed, and returns whether the probe is then judged stuck.
@@ -144,57 +145,43 @@ test "a probe that comes free and catches again between two samples stays held a
 }
 
 // The tests below know the cable's physics, and nothing of the rule for judging it.
-const micrometres_per_newton = 540
 
 // Rounding the tension to a newton moves the depth by less than this.
 const rounding = millimetre
-
-// The true length of the cable and depth of the probe, in micrometres.
-data Rig { aligner: Aligner, length: Int = bottom, depth: Int = bottom }
-
-fn Rig.new() -> Rig { Rig { aligner: Aligner.new(doubting, bottom, steady) } }
-
-// The winch winds in this much, the probe rises by this much, and the load cell is this far off.
-fn Rig.sample(edit self, wound_in: Int, travel: Int, error: Int = 0) {
-  @length -= wound_in
-  @depth -= travel
-  overpull = (@depth - @length) * bottom / (@length * micrometres_per_newton)
-  @aligner.move_to(@length, steady + overpull + error)
-}
 
 fn Rig.is_followed(self) -> Bool {
   not @aligner.is_stuck() and (@aligner.depth() - @depth).abs() < rounding
 }
 
 test "a probe that sinks is followed, whatever the winch is doing" (seed: u64) {
-  var rng = random.new(seed), rig = Rig.new()
+  var rng = random.new(seed), rig = Rig.new(doubting)
 
   // The winch pays out, stands or winds in, more slowly than the probe sinks.
   speed = millimetre * (2 + rng.below(rng.below(500) + 1))
   winding = each(-1, 0, 1) * rng.below(speed / 2)
   count = 1 + rng.below(800 * millimetre / (speed + winding))
-  rig.sample(-count * (speed + winding), 0)
+  rig.wind_in(-count * (speed + winding), 0)
   for _ in 0..count {
-    rig.sample(winding, -speed)
+    rig.wind_in(winding, -speed)
     expect rig.is_followed()
   }
 
   logging = rng.below(100 * millimetre)
   for _ in 0..100 {
-    rig.sample(logging, logging)
+    rig.wind_in(logging, logging)
     expect rig.is_followed()
   }
 }
 
 test "one false tension, low or high, misplaces no later sample" (seed: u64) {
-  var rng = random.new(seed), rig = Rig.new()
+  var rng = random.new(seed), rig = Rig.new(doubting)
   error = 1 + rng.below(1_200)
 
   // At any higher speed, the winch can't tell the rise from a snag and a wrong data sheet.
   speed = rng.below(error * (micrometres_per_newton - 1) / 2)
-  rig.sample(speed, speed, each(-error, error))
+  rig.wind_in(speed, speed, each(-error, error))
   for _ in 0..100 {
-    rig.sample(speed, speed)
+    rig.wind_in(speed, speed)
     expect rig.is_followed()
   }
 }
@@ -203,24 +190,23 @@ test "a snag is noticed through any noise that's allowed, with a data sheet that
   seed: u64,
 ) {
   cable = Cable { stretch: each(144, 180, 216), weight: 0 }
-  var rng = random.new(seed)
-  var rig = Rig { aligner: Aligner.new(Settings { ..doubting, cable }, bottom, steady) }
+  var rng = random.new(seed), rig = Rig.new(Settings { ..doubting, cable })
   swing = each(20, 100, 199)
   while not rig.aligner.is_stuck() {
-    expect rig.depth - rig.length <= (200 + swing) * micrometres_per_newton
-    rig.sample(20, 0, rng.below(swing + 1))
+    expect rig.stretch() <= (200 + swing) * micrometres_per_newton
+    rig.wind_in(20, 0, rng.below(swing + 1))
   }
 }
 
 test "sinking under a still winch doesn't count toward a later rise" (seed: u64) {
-  var rng = random.new(seed), rig = Rig.new()
+  var rng = random.new(seed), rig = Rig.new(doubting)
   lag = 150 + rng.below(600)
-  rig.sample(-lag * millimetre, 0)
+  rig.wind_in(-lag * millimetre, 0)
   for count in 0..lag + 300 {
     if count < lag {
-      rig.sample(0, -millimetre, rng.below(21))
+      rig.wind_in(0, -millimetre, rng.below(21))
     } else {
-      rig.sample(60 * millimetre, 60 * millimetre, rng.below(21))
+      rig.wind_in(60 * millimetre, 60 * millimetre, rng.below(21))
     }
 
     expect not rig.aligner.is_stuck()
@@ -228,11 +214,11 @@ test "sinking under a still winch doesn't count toward a later rise" (seed: u64)
 }
 
 test "a probe is held where it caught, however far it had gone since the last sample" (seed: u64) {
-  var rng = random.new(seed), rig = Rig.new()
+  var rng = random.new(seed), rig = Rig.new(doubting)
   travel = rng.below(2 * metre)
-  rig.sample(2 * travel + 110 * millimetre + rng.below(metre), travel)
+  rig.wind_in(2 * travel + 110 * millimetre + rng.below(metre), travel)
 
   // After a long gap, it's the third sample that's believed.
-  for _ in 0..2 { rig.sample(10 * millimetre, 0) }
+  for _ in 0..2 { rig.wind_in(10 * millimetre, 0) }
   expect rig.aligner.is_stuck() and (rig.aligner.depth() - rig.depth).abs() < rounding
 }
