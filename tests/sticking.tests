@@ -144,6 +144,79 @@ test "a probe that comes free and catches again between two samples stays held a
   expect run.sticks(2_997_300, 18_522) and run.is_near(3_000_000)
 }
 
+test "a pull that reaches the sticking rise in a pause is judged once more is wound in" {
+  var run = Run.new(doubting)
+  expect not run.sticks(2_999_900, 15_185)
+  expect not run.sticks(2_999_900, 15_205) and run.aligner.depth() == 3_000_010_696
+  expect run.read(1.0) == :filed
+  expect run.sticks(2_999_880, 15_250) and run.aligner.depth() == 3_000_010_696
+  expect run.read(3.0) == :filed
+  expect run.finish() == [(3_000_000, :stuck(2.0))]
+}
+
+test "a steep rise that falls back counts toward the pull that goes on" {
+  var run = Run.new(doubting)
+  expect not run.sticks(2_999_990, 15_250) and run.aligner.depth() == 3_000_124_999
+  expect not run.sticks(2_999_950, 15_090) and run.aligner.depth() == 2_999_998_599
+  expect run.sticks(2_999_880, 15_220) and run.aligner.depth() == 2_999_998_599
+  expect run.finish().is_empty()
+}
+
+test "a correction just before the probe catches moves the way there, and where it's held" {
+  var run = Run.new(Settings { ..doubting, timing })
+  run.sample_at(second, 2_999_900)
+  expect run.read_at(second, 1.0) == :filed
+  run.correct(-300)
+  expect run.read_at(1_500 * millisecond, 5.0) == :waiting
+  run.sample_at(2 * second, 2_998_900, 16_112)
+  expect run.aligner.is_stuck() and run.aligner.depth() == 2_999_200_259
+  expect run.read_at(2 * second, 9.0) == :filed
+  expect run.finish()
+    == [(2_999_900, :measured(1.0)), (2_999_400, :measured(5.0)), (2_999_200, :stuck(9.0))]
+  expect run.counts() == (0, 0)
+}
+
+test "a load cell that drops out on a snag costs just the readings around it" {
+  var run = Run.new(Settings { ..doubting, timing })
+  for (time, length, tension) in [
+    (1_000, 2_999_800, 15_400),
+    (1_500, 2_999_800, 0),
+    (2_000, 2_999_700, 15_600),
+  ] {
+    run.sample_at(time * millisecond, length, tension)
+    expect run.aligner.is_doubted() == (tension == 0)
+    expect run.aligner.is_stuck() and run.is_at(3_000_000)
+  }
+
+  expect run.read_at(second, 1.0) == :filed
+  expect run.read_at(1_200 * millisecond, 50.0) == :no_depth
+  expect run.read_at(2 * second, 3.0) == :filed
+  expect run.read_at(2_500 * millisecond, 70.0) == :waiting
+  expect run.finish() == [(3_000_000, :stuck(2.0))]
+  expect run.counts() == (0, 1)
+}
+
+test "a false high tension that's believed misplaces just its own reading" {
+  var run = Run.new(doubting)
+  expect not run.sticks(2_999_900)
+  expect run.read(1.0) == :filed
+  expect not run.sticks(2_999_890, 16_400) and run.aligner.depth() == 3_000_645_972
+  expect run.read(2.0) == :filed
+  expect not run.sticks(2_999_800)
+  expect run.read(3.0) == :filed
+  expect run.finish()
+    == [(3_000_600, :measured(2.0)), (2_999_900, :measured(1.0)), (2_999_800, :measured(3.0))]
+}
+
+test "of two sensors halfway between rows, only the one that read while stuck is marked" {
+  var run = Run.new(Settings { ..doubting, offsets: [250 * millimetre, 250 * millimetre] })
+  expect run.read(1.0) == :filed and run.read(2.0, sensor: 1) == :filed
+  expect run.sticks(2_999_800, 15_400) and run.is_at(3_000_000)
+  expect run.read(4.0, sensor: 1) == :filed
+  expect run.finish() == [(2_999_800, :measured(1.0))]
+  expect run.values(sensor: 1) == [(2_999_800, :stuck(3.0))]
+}
+
 // The tests below know the cable's physics, and nothing of the rule for judging it.
 
 // Rounding the tension to a newton moves the depth by less than this.
