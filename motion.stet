@@ -9,6 +9,9 @@ pub type Weight = Int where 0 <= it <= 20_000
 pub type Rise = Int where 1 <= it <= 500_000
 pub type Fall = Int where 1 <= it <= 500_000
 
+// Newtons that are allowed for noise.
+type Spare = Int where 0 <= it <= 500_000
+
 // These come from the cable's data sheet.
 pub data Cable {
   // The micrometres that a kilometre of cable stretches for each newton.
@@ -46,13 +49,17 @@ internal fn Cable.is_lighter_by(self, fall: Fall, start: Winch, now: Winch) -> B
 // How much this length of cable stretches.
 fn Cable.picometres_per_newton(self, length: Length) -> Int { length / millimetre * @stretch }
 
+fn picometres_wound_in(since: Winch, now: Winch) -> Int {
+  (since.length - now.length) * picometres_per_micrometre
+}
+
 // All of the cable that's wound in goes into stretch if the probe is stuck, and none does if it's
 // free. Likewise, a stuck probe's cable loses as much stretch as is paid out. To leave room for a
 // data sheet that's well off, it need only gain half of the one, and may lose twice the other. This
 // is how far the stretch is ahead of that, in picometres, if it's credited with the spare newtons.
-fn Cable.lead(self, since: Winch, now: Winch, spare: Tension = 0) -> Int {
+fn Cable.lead(self, since: Winch, now: Winch, spare: Spare = 0) -> Int {
   newtons = now.tension - since.tension + spare
-  wound_in = (since.length - now.length) * picometres_per_micrometre
+  wound_in = picometres_wound_in(since, now)
   newtons * @picometres_per_newton(min(since.length, now.length)) - min(wound_in / 2, wound_in * 2)
 }
 
@@ -62,49 +69,58 @@ fn Cable.is_tightened(self, since: Winch, now: Winch) -> Bool {
 
 // A snag can only turn the cable that's wound in into stretch. If over twice that is gained, the
 // probe is sinking or a tension is false.
-//
-// A length that's smoothed or coarse can stand still in mid-pull, so a rise can wait to be judged
-// when more is wound in. But it can't go far past the sticking rise meanwhile, or the probe could
-// travel too far once it's held.
-fn Cable.rules_out_snag(
-  self,
-  since: Winch,
-  now: Winch,
-  sticking_rise: Rise,
-  is_winding: Bool,
-) -> Bool {
+fn Cable.is_too_steep(self, since: Winch, now: Winch) -> Bool {
   stretch = (now.tension - since.tension) * @picometres_per_newton(now.length)
-  wound_in = (since.length - now.length) * picometres_per_micrometre
-  stretch > 2 * wound_in or (not is_winding and @lead(since, now, spare: -sticking_rise) > 0)
+  stretch > 2 * picometres_wound_in(since, now)
 }
 
-// Of the samples in one spell of sticking, the one from before the tension began to rise, and the
-// hardest pull so far.
-pub data Spell { calm: Winch, peak: Winch }
+// The samples that a free probe's tension is compared with. Measuring from fixed points means that
+// noise doesn't add up, however long the winch stands still.
+pub data Search {
+  // The one from just before the tension last began to rise.
+  calm: Winch,
+  // If the rise that led up to that one was set aside as no snag's, this is where it began.
+  set_aside: Winch? = none,
+}
 
-pub type Grip = free | stuck(Spell)
+// The samples that a stuck probe's tension is compared with.
+pub data Spell {
+  // The one from just before the tension began to rise.
+  calm: Winch,
+  // The hardest pull so far.
+  peak: Winch,
+  // The latest at which the tension kept up with the winch.
+  kept_up: Winch,
+}
+
+pub type Grip = free(Search) | stuck(Spell)
+
+// What a sample shows of the pull on a free probe since it was calm.
+type Pull =
+  // The tension isn't keeping up with the winch, or the cable is longer than it was.
+  | gone
+  // It's short of the sticking rise. The other three have reached that.
+  | building
+  // The winch didn't make it.
+  | unexplained
+  // The winch could have made it, but this sample wound nothing in.
+  | paused
+  | snagged
 
 // Follows the probe's depth, and holds it still while the probe is judged stuck.
 pub type Tracker {
   pub readonly cable: Cable,
   pub readonly sticking_rise: Rise,
   pub readonly start: Winch,
-  // Changes are measured from here. It's where the tension last began to rise if the probe is free,
-  // and where it last kept up with the winch if it's stuck. Measuring from a fixed point means that
-  // noise doesn't add up, however long the winch stands still.
-  internal readonly mark: Winch,
-  // If a free probe's latest rise was set aside as no snag's, this is where it began. Otherwise
-  // it's the same as that probe's mark.
-  internal readonly foot: Winch,
   // The cable's length at the latest sample.
   internal readonly length: Length,
-  internal readonly grip: Grip = :free,
+  internal readonly grip: Grip,
   pub readonly depth: Depth,
 }
   // A pull is judged by the time that twice the stretch of the sticking rise has been wound in.
-  claim if @grip is :free {
-    (@mark.length - @length) * 1_000_000
-      <= 2 * @cable.stretch_of(@sticking_rise, Winch { ..@mark, length: @length })
+  claim if @grip is :free(Search { calm, .. }) {
+    (calm.length - @length) * 1_000_000
+      <= 2 * @cable.stretch_of(@sticking_rise, Winch { ..calm, length: @length })
   }
 
 pub fn Tracker.new(cable: Cable, sticking_rise: Rise, start: Winch) -> Tracker {
@@ -114,15 +130,14 @@ pub fn Tracker.new(cable: Cable, sticking_rise: Rise, start: Winch) -> Tracker {
     cable,
     sticking_rise,
     start,
-    mark: start,
-    foot: start,
     length: start.length,
+    grip: :free(Search { calm: start }),
     depth: start.length,
   }
 }
 
 pub fn Tracker.is_stuck(self) -> Bool {
-  claim result == (@grip is not :free)
+  claim result == (@grip is not :free(_))
 
   @grip is :stuck(_)
 }
@@ -139,52 +154,72 @@ pub fn Tracker.update(edit self, now: Winch, own_depth: Depth) {
   claim @cable == old @cable and @sticking_rise == old @sticking_rise and @start == old @start
 
   match @grip {
-    :free => {
-      @look_for_snag(now)
+    :free(search) => {
+      @grip = @look_for_snag(search, now)
 
       // The probe may have risen since the last sample, before it caught. A pull can't have taken
       // it down, so a deeper sample only shows that the data sheet is off.
-      if @is_stuck() { @depth = min(@depth, own_depth) }
+      if @grip is :stuck(_) { @depth = min(@depth, own_depth) }
     }
-    :stuck(spell) => @follow_spell(spell, now)
+    :stuck(spell) => @grip = @follow_spell(spell, now)
   }
 
+  @length = now.length
   if not @is_stuck() { @depth = own_depth }
 }
 
-fn Tracker.look_for_snag(edit self, now: Winch) {
-  is_winding = now.length < @length
-  @length = now.length
-  if not @cable.is_tightened(@mark, now) {
-    if not @cable.is_tightened(@foot, now) { @foot = now }
+fn Tracker.look_for_snag(self, search: Search, now: Winch) -> Grip {
+  match @judge_pull(search.calm, now) {
+    :gone => :free(@restart(search, now))
+    :building => :free(search.without_sinking(now))
 
-    // A rise that was set aside, but hasn't lasted, was noise. It mustn't hide a slow pull.
-    @mark = if now.tension - @foot.tension < @sticking_rise { @foot } else { now }
-  } else if now.tension - @mark.tension < @sticking_rise {
-    // If the winch still hasn't turned, this is more of the rise that was set aside.
-    if @foot != @mark and now.length == @foot.length { @mark = now }
-  } else if @cable.rules_out_snag(@mark, now, @sticking_rise, is_winding) {
     // The rise is set aside, so that cable that's wound in later can't explain it.
-    @foot = @mark
-    @mark = now
-  } else if is_winding {
-    @grip = :stuck(Spell { calm: @mark, peak: now })
-    @mark = now
+    :unexplained => :free(Search { calm: now, set_aside: search.calm })
+
+    // A length that's smoothed or coarse can stand still in mid-pull, so this waits to be judged.
+    :paused => :free(search)
+    :snagged => :stuck(Spell { calm: search.calm, peak: now, kept_up: now })
   }
 }
 
-fn Tracker.follow_spell(edit self, spell: Spell, now: Winch) {
-  proved require @is_stuck()
+fn Tracker.judge_pull(self, calm: Winch, now: Winch) -> Pull {
+  if not @cable.is_tightened(calm, now) { return :gone }
+  if now.tension - calm.tension < @sticking_rise { return :building }
+  if @cable.is_too_steep(calm, now) { return :unexplained }
+  if now.length < @length { return :snagged }
+  if @is_too_high_to_wait(calm, now) { :unexplained } else { :paused }
+}
 
-  @length = now.length
-  if @is_over(spell, now) {
-    @grip = :free
-    @foot = now
-    @mark = now
-  } else {
-    if @cable.is_tightened(spell.peak, now) { @grip = :stuck(Spell { ..spell, peak: now }) }
-    if @cable.lead(@mark, now) > 0 { @mark = now }
-  }
+// A pull can't go far past the sticking rise in a pause, or the probe could travel too far once
+// it's held. The stretch of the excess may be up to half of the cable that was wound in.
+fn Tracker.is_too_high_to_wait(self, calm: Winch, now: Winch) -> Bool {
+  excess = now.tension - calm.tension - @sticking_rise
+  excess * @cable.picometres_per_newton(now.length) > picometres_wound_in(calm, now) / 2
+}
+
+// Starts the search again. A rise that was set aside is remembered until its own pull has gone too.
+fn Tracker.restart(self, search: Search, now: Winch) -> Search {
+  began = search.set_aside else return Search { calm: now }
+  if not @cable.is_tightened(began, now) { return Search { calm: now } }
+
+  // One that hasn't lasted was noise. It mustn't hide a slow pull.
+  if now.tension - began.tension < @sticking_rise { return Search { calm: began } }
+  Search { calm: now, set_aside: began }
+}
+
+// If the winch is still where a rise that was set aside began, any further rise is more of that.
+fn Search.without_sinking(self, now: Winch) -> Search {
+  if @set_aside?.length == now.length { Search { ..self, calm: now } } else { self }
+}
+
+fn Tracker.follow_spell(self, spell: Spell, now: Winch) -> Grip {
+  if @is_over(spell, now) { return :free(Search { calm: now }) }
+
+  :stuck(Spell {
+    calm: spell.calm,
+    peak: if @cable.is_tightened(spell.peak, now) { now } else { spell.peak },
+    kept_up: if @cable.lead(spell.kept_up, now) > 0 { now } else { spell.kept_up },
+  })
 }
 
 fn Tracker.is_over(self, spell: Spell, now: Winch) -> Bool {
@@ -192,9 +227,9 @@ fn Tracker.is_over(self, spell: Spell, now: Winch) -> Bool {
   // since the weight of the cable that's paid out can keep it up for good.
   if now.tension <= spell.calm.tension or now.length > spell.calm.length { return true }
 
-  // The mark follows the cable as it's eased, so a probe could slip a little each time. That adds
+  // `kept_up` follows the cable as it's eased, so a probe could slip a little each time. That adds
   // up against the peak, or if the pulls stay well short of that, against the start of the spell.
-  @has_moved(@mark, now) or @has_moved(spell.peak, now) or @has_moved(spell.calm, now)
+  @has_moved(spell.kept_up, now) or @has_moved(spell.peak, now) or @has_moved(spell.calm, now)
 }
 
 // Whether the tension is too low for a probe that has stayed put, by more than noise could explain.
@@ -251,51 +286,58 @@ internal spec fn Cable.could_be_still(self, since: Winch, now: Winch, spare: Int
   }
 }
 
-// Whether the probe is free, and a rise in tension would be measured from this mark.
-internal spec fn Tracker.is_free_with(self, foot: Winch, mark: Winch) -> Bool {
-  @grip is :free and @foot == foot and @mark == mark
+// Whether the probe is free, with no rise set aside, and one would be measured from this sample.
+internal spec fn Tracker.is_calm_at(self, sample: Winch) -> Bool {
+  @grip == :free(Search { calm: sample })
 }
-
-// The same, with no rise set aside.
-internal spec fn Tracker.is_calm_at(self, sample: Winch) -> Bool { @is_free_with(sample, sample) }
 
 // The whole rule for when the probe is judged stuck and free.
 internal spec fn Tracker.follows_from(self, before: Tracker, now: Winch) -> Bool {
-  (foot, mark) = (before.foot, before.mark)
-  excess = now.tension - mark.tension - @sticking_rise
   @length == now.length and match before.grip {
-    :free => if not @cable.is_pulled(mark, now) {
-      if @cable.is_pulled(foot, now) {
-        @is_free_with(foot, if now.tension < foot.tension + @sticking_rise { foot } else { now })
-      } else {
-        @is_calm_at(now)
-      }
-    } else if excess < 0 {
-      @is_free_with(foot, if foot != mark and now.length == foot.length { now } else { mark })
-    } else if not @cable.winch_explains(mark, now) {
-      @is_free_with(mark, now)
-    } else if now.length < before.length {
-      @grip == :stuck(Spell { calm: mark, peak: now }) and @mark == now and @foot == foot
-    } else if @cable.can_absorb(mark, now, excess) {
-      @is_free_with(mark, now)
-    } else {
-      @is_free_with(foot, mark)
-    }
-    :stuck(Spell { calm, peak }) => {
-      stays_stuck = now.tension > calm.tension
-        and now.length <= calm.length
-        and @cable.could_be_still(calm, now, @sticking_rise)
-        and @cable.could_be_still(peak, now, @sticking_rise)
-        and @cable.could_be_still(mark, now, @sticking_rise)
-      if stays_stuck {
-        @grip == :stuck(Spell { calm, peak: if @cable.is_pulled(peak, now) { now } else { peak } })
-          and @mark == if @cable.could_be_still(mark, now, 0) { now } else { mark }
-          and @foot == foot
-      } else {
-        @is_calm_at(now)
-      }
-    }
+    :free(search) => @follows_from_free(search, before.length, now)
+    :stuck(spell) => @follows_from_stuck(spell, now)
   }
+}
+
+spec fn Tracker.follows_from_free(self, search: Search, last_length: Length, now: Winch) -> Bool {
+  Search { calm, set_aside } = search
+  excess = now.tension - calm.tension - @sticking_rise
+  if not @cable.is_pulled(calm, now) {
+    if set_aside is some(began) and @cable.is_pulled(began, now) {
+      if now.tension < began.tension + @sticking_rise {
+        @is_calm_at(began)
+      } else {
+        @grip == :free(Search { calm: now, set_aside })
+      }
+    } else {
+      @is_calm_at(now)
+    }
+  } else if excess < 0 {
+    is_standing = set_aside is some(began) and now.length == began.length
+    @grip == :free(Search { calm: if is_standing { now } else { calm }, set_aside })
+  } else if @cable.winch_explains(calm, now) and now.length < last_length {
+    @grip == :stuck(Spell { calm, peak: now, kept_up: now })
+  } else if @cable.winch_explains(calm, now) and not @cable.can_absorb(calm, now, excess) {
+    @grip == :free(search)
+  } else {
+    @grip == :free(Search { calm: now, set_aside: calm })
+  }
+}
+
+spec fn Tracker.follows_from_stuck(self, spell: Spell, now: Winch) -> Bool {
+  Spell { calm, peak, kept_up } = spell
+  stays_stuck = now.tension > calm.tension
+    and now.length <= calm.length
+    and @cable.could_be_still(calm, now, @sticking_rise)
+    and @cable.could_be_still(peak, now, @sticking_rise)
+    and @cable.could_be_still(kept_up, now, @sticking_rise)
+  if not stays_stuck { return @is_calm_at(now) }
+
+  @grip == :stuck(Spell {
+    calm,
+    peak: if @cable.is_pulled(peak, now) { now } else { peak },
+    kept_up: if @cable.could_be_still(kept_up, now, 0) { now } else { kept_up },
+  })
 }
 
 proof fn rounding_is_small(nanonewtons: Int, newtons: Int, length: Length, stretch: Stretch) {

@@ -1,7 +1,7 @@
 // Laws about any series of calls. This file is only here for its proofs, and the package's users
 // can't import it.
 import ./depth_aligner { Aligner, Settings, Value }
-import ./motion { Cable, Rise, Spell, Tracker, Winch }
+import ./motion { Cable, Rise, Search, Spell, Tracker, Winch }
 import ./trail { Leg, Spot }
 import ./units { Depth }
 
@@ -464,7 +464,9 @@ pub fn ends_by_sticking(settings: Settings, samples: [Winch], last: Winch) -> Bo
   var aligner = Aligner.new(settings, samples[0].length, samples[0].tension)
   for index in 1..samples.size {
     invariant aligner.tracker.length == samples[index - 1].length
-    invariant samples.has(aligner.tracker.mark) and samples.has(aligner.tracker.foot)
+    invariant if aligner.tracker.grip is :free(search) {
+      samples.has(search.calm) and samples.has(search.set_aside else search.calm)
+    }
 
     move_believed(edit aligner, samples[index])
   }
@@ -478,8 +480,8 @@ pub fn ends_by_sticking(settings: Settings, samples: [Winch], last: Winch) -> Bo
 // long as it goes on rising. The first sample is the one that the aligner is at.
 pub fn on_a_snag(edit aligner: Aligner, samples: [Winch]) {
   spec enough = old aligner.tracker.sticking_rise
-  spec foot = old aligner.tracker.foot
-  proved require samples.size > 0 and aligner.tracker.is_free_with(foot, samples[0])
+  proved require samples.size > 0
+  proved require aligner.tracker.grip is :free(search) and search.calm == samples[0]
   proved require aligner.tracker.length == samples[0].length
   proved require every index in 1..samples.size {
     aligner.tracker.cable.is_pulled(samples[0], samples[index])
@@ -495,8 +497,9 @@ pub fn on_a_snag(edit aligner: Aligner, samples: [Winch]) {
   }
 
   // Nor can it be more of a rise that was set aside, with still no cable wound in.
-  proved require foot == samples[0]
-    or every index in 1..samples.size { samples[index].length != foot.length }
+  proved require if aligner.tracker.grip is :free(search) and search.set_aside is some(began) {
+    every index in 1..samples.size { samples[index].length != began.length }
+  }
 
   claim succeeds or refuses_move_to(aligner) or aligner.is_doubted()
   claim if succeeds {
@@ -505,10 +508,10 @@ pub fn on_a_snag(edit aligner: Aligner, samples: [Winch]) {
 
   for index in 1..samples.size {
     invariant if samples[index - 1].tension >= samples[0].tension + enough {
-      aligner.tracker.grip == :stuck(Spell { calm: samples[0], peak: samples[index - 1] })
-        and aligner.tracker.mark == samples[index - 1]
+      aligner.tracker.grip
+        == :stuck(Spell { calm: samples[0], peak: samples[index - 1], kept_up: samples[index - 1] })
     } else {
-      aligner.tracker.is_free_with(foot, samples[0])
+      aligner.tracker.grip == old aligner.tracker.grip
         and aligner.tracker.length == samples[index - 1].length
     }
 
@@ -536,18 +539,18 @@ pub fn moving_on(edit aligner: Aligner, peak: Winch, samples: [Winch]) -> Bool {
   }
 
   move_believed(edit aligner, peak)
-  if not aligner.is_stuck() { return true }
+  :stuck(at_peak) = aligner.tracker.grip else return true
 
-  spec mark = aligner.tracker.mark
+  spec kept_up = at_peak.kept_up
   for index, sample in samples {
-    invariant aligner.is_stuck() and aligner.tracker.mark == mark
+    invariant aligner.tracker.grip is :stuck(spell) and spell.kept_up == kept_up
     invariant every done in samples[..index] { is_near_peak(cable, enough, peak, done) }
     invariant if is_at_most_doubled(cable, enough) {
       every done in samples[..index] { cable.can_absorb(peak, done, enough) }
     }
 
-    proof mark_stays_behind(cable, enough, mark, peak, sample)
-    proof peak_is_absorbed(cable, enough, mark, peak, sample)
+    proof kept_up_stays_behind(cable, enough, kept_up, peak, sample)
+    proof peak_is_absorbed(cable, enough, kept_up, peak, sample)
     move_believed(edit aligner, sample)
     if not aligner.is_stuck() { return true }
   }
@@ -615,12 +618,12 @@ pub fn one_spell(edit aligner: Aligner, last_free: Winch, samples: [Winch]) -> S
   }
 
   move_believed(edit aligner, last_free)
-  if aligner.is_stuck() { return 0 }
+  :free(search) = aligner.tracker.grip else return 0
 
-  spec calm = aligner.tracker.mark
+  spec calm = search.calm
   for index, sample in samples {
     invariant if index == 0 {
-      not aligner.is_stuck() and aligner.tracker.mark == calm
+      aligner.tracker.grip == :free(search)
     } else {
       aligner.tracker.grip is :stuck(spell) and spell.calm == calm
     }
@@ -659,38 +662,38 @@ proof fn calm_is_near_last_free(
   claim is_within_stretch(cable, enough, last_free, now)
 }
 
-proof fn mark_stays_behind(cable: Cable, enough: Rise, mark: Winch, peak: Winch, now: Winch) {
-  require not cable.could_be_still(mark, peak, 0)
+proof fn kept_up_stays_behind(cable: Cable, enough: Rise, kept_up: Winch, peak: Winch, now: Winch) {
+  require not cable.could_be_still(kept_up, peak, 0)
   require now.length <= peak.length and now.tension <= peak.tension
-  claim not cable.could_be_still(mark, now, 0)
-  claim if cable.could_be_still(mark, now, enough) { is_near_peak(cable, enough, peak, now) }
+  claim not cable.could_be_still(kept_up, now, 0)
+  claim if cable.could_be_still(kept_up, now, enough) { is_near_peak(cable, enough, peak, now) }
 
-  // The peak can be on the eased side of the mark, and less cable stretches less.
-  if peak.length > mark.length {
-    spec left = enough + now.tension - mark.tension
-    prove if now.length <= mark.length and left >= 0 {
-      cable.stretch_of(left, now) <= cable.stretch_of(left, mark)
+  // The peak can be on the eased side of `kept_up`, and less cable stretches less.
+  if peak.length > kept_up.length {
+    spec left = enough + now.tension - kept_up.tension
+    prove if now.length <= kept_up.length and left >= 0 {
+      cable.stretch_of(left, now) <= cable.stretch_of(left, kept_up)
     }
   }
 }
 
-proof fn peak_is_absorbed(cable: Cable, enough: Rise, mark: Winch, peak: Winch, now: Winch) {
-  require not cable.could_be_still(mark, peak, 0)
+proof fn peak_is_absorbed(cable: Cable, enough: Rise, kept_up: Winch, peak: Winch, now: Winch) {
+  require not cable.could_be_still(kept_up, peak, 0)
   require now.length <= peak.length and now.tension <= peak.tension
 
-  spec applies = is_at_most_doubled(cable, enough) and cable.could_be_still(mark, now, enough)
+  spec applies = is_at_most_doubled(cable, enough) and cable.could_be_still(kept_up, now, enough)
   claim if applies { cable.can_absorb(peak, now, enough) }
 
-  // Easing from the mark to the peak was measured on a longer cable than is now in the well. The
+  // Easing from `kept_up` to the peak was measured on a longer cable than is now in the well. The
   // rule is four times as lenient to easing as to winding in, which covers the difference.
-  if applies and now.length <= mark.length < peak.length {
-    spec lost = mark.tension - peak.tension
+  if applies and now.length <= kept_up.length < peak.length {
+    spec lost = kept_up.tension - peak.tension
     prove lost > 0
-    prove cable.can_absorb(mark, now, enough - lost)
-    prove cable.can_absorb(mark, now, enough)
+    prove cable.can_absorb(kept_up, now, enough - lost)
+    prove cable.can_absorb(kept_up, now, enough)
     mul_monotonic(enough * cable.stretch, 1_000_000_000, now.length / 1_000)
-    prove mark.length / 1_000 <= 4 * (now.length / 1_000)
-    mul_monotonic(mark.length / 1_000, 4 * (now.length / 1_000), lost * cable.stretch)
-    prove cable.stretch_of(lost, mark) <= 4 * cable.stretch_of(lost, now)
+    prove kept_up.length / 1_000 <= 4 * (now.length / 1_000)
+    mul_monotonic(kept_up.length / 1_000, 4 * (now.length / 1_000), lost * cable.stretch)
+    prove cable.stretch_of(lost, kept_up) <= 4 * cable.stretch_of(lost, now)
   }
 }

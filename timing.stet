@@ -237,7 +237,7 @@ spec fn Aligner.fix_after(self, before: Aligner, time: Time) -> Fix {
     time,
     departure: before.depth(),
     depth: @depth(),
-    is_stuck: @tracker.grip is not :free,
+    is_stuck: @tracker.grip is not :free(_),
     follows_doubt: before.screen.verdict is not :believed,
   }
 }
