@@ -125,6 +125,17 @@ type Sensor { offset: Length, split_offset: Split, ring: Ring }
 // Cells, by sensor and row.
 type Overflow = Map<(Int, Int), Cell>
 
+// How far the probe has got. It's kept up to date as the depth changes, so that a reading or a row
+// needs no division.
+type Progress {
+  // Where the probe's depth is among the rows.
+  position: Split,
+  // The shallowest depth that the probe has reached.
+  highest: CorrectedDepth,
+  // The number of the deepest row that isn't due yet.
+  first_not_due: Distance,
+}
+
 // Rows are numbered by their depth in steps, so their numbers fall as the log goes on.
 pub unique type Aligner {
   internal readonly step: Step,
@@ -140,14 +151,9 @@ pub unique type Aligner {
   // What's added to the tracker's depth to give the probe's. Neither the screen nor the tracker
   // sees it.
   internal readonly correction: Correction = 0,
-  // Where the probe's depth is among the rows.
-  position: Split,
-  // The shallowest depth that the probe has reached.
-  highest: CorrectedDepth,
+  progress: Progress,
   // The number of the row that will be released next.
   internal readonly next: Distance,
-  // The number of the deepest row that can't be released yet.
-  held: Distance,
   internal readonly is_finished: Bool = false,
   // Only a log with timing has one.
   internal readonly trail: Trail?,
@@ -167,19 +173,19 @@ pub unique type Aligner {
 
   claim any sensor in @sensors { sensor.offset == @lowest_offset }
   claim any sensor in @sensors { sensor.offset == @highest_offset }
-  claim @position.is_of(@tracker.depth + @correction + @step / 2, @step)
-  claim @highest <= @tracker.depth + @correction
-  claim @held
+  claim @progress.position.is_of(@tracker.depth + @correction + @step / 2, @step)
+  claim @progress.highest <= @tracker.depth + @correction
+  claim @progress.first_not_due
     == if @is_finished {
-      nearest_row(@highest - @highest_offset, @step) - 1
+      nearest_row(@progress.highest - @highest_offset, @step) - 1
     } else {
-      nearest_row(@highest - @lowest_offset + @reversal_margin, @step)
+      nearest_row(@progress.highest - @lowest_offset + @reversal_margin, @step)
     }
 
-  claim @held <= @next and @next * @step <= 3 * units.max_length
+  claim @progress.first_not_due <= @next and @next * @step <= 3 * units.max_length
 
   claim if @trail is some(kept) {
-    kept.stays_below(@highest) and every reading in @queue.readings() {
+    kept.stays_below(@progress.highest) and every reading in @queue.readings() {
       reading.sensor < @sensors.size and reading.time > kept.latest().time
     }
   } else {
@@ -188,7 +194,7 @@ pub unique type Aligner {
 
   claim every key, _ in @overflow {
     0 <= key.0 < @sensors.size
-      and nearest_row(@highest - @sensors[key.0].offset, @step)
+      and nearest_row(@progress.highest - @sensors[key.0].offset, @step)
         <= key.1
         <= @next - @sensors[key.0].ring.size()
   }
@@ -197,7 +203,7 @@ pub unique type Aligner {
   claim every sensor in @sensors {
     every ahead: Int {
       sensor.ring.at(ahead).count == 0
-        or nearest_row(@highest - sensor.offset, @step) <= @next - ahead
+        or nearest_row(@progress.highest - sensor.offset, @step) <= @next - ahead
     }
   }
 
@@ -269,7 +275,7 @@ pub fn Aligner.new(settings: Settings, length: Int, tension: Int) -> Aligner fai
   claim if succeeds {
     result.depth() == length
       and result.correction == 0
-      and result.highest == length
+      and result.progress.highest == length
       and not result.has_row()
       and not result.is_finished
   }
@@ -317,10 +323,12 @@ pub fn Aligner.new(settings: Settings, length: Int, tension: Int) -> Aligner fai
     highest_offset,
     screen: Screen.new(settings.slack_drop, settings.max_jump, start),
     tracker: Tracker.new(settings.cable, settings.sticking_rise, start),
-    position: locate(start.length, settings.step),
-    highest: start.length,
+    progress: Progress {
+      position: locate(start.length, settings.step),
+      highest: start.length,
+      first_not_due: first_row,
+    },
     next: first_row,
-    held: first_row,
     trail: settings.timing.map(timing => timing.trail_from(start.length)),
     queue: Queue.new(room),
     overflow,
@@ -348,7 +356,7 @@ pub fn Aligner.move_to(edit self, length: Int, tension: Int) fails Problem {
   claim if fails { identical(self, old self) }
   claim identical(@sensors, old @sensors) and @is_finished == old @is_finished
   claim identical(@overflow, old @overflow) and @lost == old @lost
-  claim @highest == min(old @highest, @depth())
+  claim @progress.highest == min(old @progress.highest, @depth())
   claim if @is_stuck() { @is_held_after(old self) }
   claim if @is_doubted() { identical(self, Aligner { ..old self, screen: @screen }) }
   claim if succeeds and not @is_doubted() and not @is_stuck() { @has_depth_of(length, tension) }
@@ -369,24 +377,16 @@ fn Aligner.follow(edit self, now: Winch) {
     ..old self,
     screen: @screen,
     tracker: @tracker,
-    position: @position,
-    highest: @highest,
-    held: @held,
+    progress: @progress,
   })
 
-  claim @highest == min(old @highest, @depth())
+  claim @progress.highest == min(old @progress.highest, @depth())
 
   @screen.update(@tracker.cable, @tracker.start, now)
   if @screen.is_doubted() { return }
 
   @tracker.update(now, @screen.believed_depth)
-  depth = @tracker.depth + @correction
-  @position = locate(depth, @step)
-  @highest = min(@highest, depth)
-
-  // A sample that clears no row needs no division here.
-  edge = @highest - @lowest_offset + @reversal_margin
-  if edge + @step / 2 < @held * @step { @held = row_at(edge, @step) }
+  @progress.move_to(@tracker.depth + @correction, @step, @reversal_margin - @lowest_offset)
 }
 
 // Adds this much to the probe's depth from now on, so a positive amount is deeper. Call next_row
@@ -402,16 +402,10 @@ pub fn Aligner.correct_depth(edit self, amount: Int) fails Problem {
     @correction == old @correction + amount and @depth() == (old self).depth() + amount
   }
 
-  claim @highest == min(old @highest, @depth())
+  claim @progress.highest == min(old @progress.highest, @depth())
 
   // No reading is moved, and nothing that samples are judged by is touched.
-  claim identical(self, Aligner {
-    ..old self,
-    correction: @correction,
-    position: @position,
-    highest: @highest,
-    held: @held,
-  })
+  claim identical(self, Aligner { ..old self, correction: @correction, progress: @progress })
 
   // A reading from any time in this spell would go to the same row.
   claim if @is_stuck() and @trail is not none {
@@ -424,9 +418,22 @@ pub fn Aligner.correct_depth(edit self, amount: Int) fails Problem {
   if @would_spread_stuck_readings(depth) { fail :probe_stuck }
 
   @correction = total
-  @position = locate(depth, @step)
+  @progress.move_to(depth, @step, @reversal_margin - @lowest_offset)
+}
+
+// A sample and a correction both move the probe by this. Rows stay open down to `lag` below its
+// highest point.
+fn Progress.move_to(edit self, depth: CorrectedDepth, step: Step, lag: Int) {
+  proved require lag.abs() <= units.max_length
+  proved require @first_not_due == nearest_row(@highest + lag, step)
+  claim @first_not_due == nearest_row(@highest + lag, step)
+
+  @position = locate(depth, step)
   @highest = min(@highest, depth)
-  @held = row_at(@highest - @lowest_offset + @reversal_margin, @step)
+
+  // A move that clears no row needs no division here.
+  edge = @highest + lag
+  if edge + step / 2 < @first_not_due * step { @first_not_due = row_at(edge, step) }
 }
 
 // The readings that a sensor takes while the probe is judged stuck have to share a row, so it can't
@@ -466,7 +473,7 @@ pub fn Aligner.record(edit self, sensor: Int, reading: F32) -> Filing fails Prob
   }
 
   // A reversal within the margin loses nothing.
-  claim if succeeds and not @is_doubted() and @depth() <= @highest + @reversal_margin {
+  claim if succeeds and not @is_doubted() and @depth() <= @progress.highest + @reversal_margin {
     result is :filed
   }
 
@@ -474,13 +481,13 @@ pub fn Aligner.record(edit self, sensor: Int, reading: F32) -> Filing fails Prob
   if @is_doubted() { return :no_depth }
 
   proof grid.row_above_is_nearest(
-    @position,
+    @progress.position,
     @sensors[sensor].split_offset,
     @depth(),
     @sensors[sensor].offset,
     @step,
   )
-  ahead = @next - @position.row_above(@sensors[sensor].split_offset)
+  ahead = @next - @progress.position.row_above(@sensors[sensor].split_offset)
   if ahead < 0 { return :too_late }
   @sensors[sensor].ring.add(ahead, reading, @is_stuck())
   :filed
@@ -540,7 +547,7 @@ pub fn Aligner.finish(edit self) {
   claim identical(self, Aligner {
     ..old self,
     is_finished: true,
-    held: @held,
+    progress: Progress { ..old @progress, first_not_due: @progress.first_not_due },
     queue: @queue,
     lost: @lost,
   })
@@ -550,10 +557,10 @@ pub fn Aligner.finish(edit self) {
   @lost += @queue.size()
   @queue.clear()
   @is_finished = true
-  @held = row_at(@highest - @highest_offset, @step) - 1
+  @progress.first_not_due = row_at(@progress.highest - @highest_offset, @step) - 1
 }
 
-fn Aligner.has_row(self) -> Bool { @next > @held }
+fn Aligner.has_row(self) -> Bool { @next > @progress.first_not_due }
 
 // A ring has to reach from its sensor, which is this high above the lowest one, down to the margin
 // below that one.
@@ -635,13 +642,15 @@ internal spec fn Aligner.is_pinned_against(self, amount: Int) -> Bool {
 // Whether every sensor has been more than the margin above the row's upper edge.
 internal spec fn Aligner.is_cleared(self, row: Int) -> Bool {
   every sensor in @sensors {
-    2 * (row * @step - (@highest - sensor.offset) - @reversal_margin) > @step
+    2 * (row * @step - (@progress.highest - sensor.offset) - @reversal_margin) > @step
   }
 }
 
 // Whether some sensor has been above the row's lower edge.
 internal spec fn Aligner.is_reached(self, row: Int) -> Bool {
-  any sensor in @sensors { 2 * (@highest - sensor.offset - row * @step) < @step }
+  any sensor in @sensors {
+    2 * (@progress.highest - sensor.offset - row * @step) < @step
+  }
 }
 
 internal spec fn Aligner.has_setup_of(self, other: Aligner) -> Bool {
@@ -661,7 +670,7 @@ internal spec fn Aligner.has_log_of(self, other: Aligner) -> Bool {
     and @highest_offset == other.highest_offset
     and identical(@tracker, other.tracker)
     and @correction == other.correction
-    and @highest == other.highest
+    and @progress.highest == other.progress.highest
     and @next == other.next
     and @is_finished == other.is_finished
     and @trail?.latest().time == other.trail?.latest().time

@@ -18,7 +18,8 @@ pub fn Aligner.move_at(edit self, time: Int, length: Int, tension: Int) fails Pr
       and old @trail is some(kept)
       and time > kept.latest().time)
   claim if fails { identical(self, old self) }
-  claim @is_finished == old @is_finished and @highest == min(old @highest, @depth())
+  claim @is_finished == old @is_finished
+    and @progress.highest == min(old @progress.highest, @depth())
   claim if @is_stuck() { @is_held_after(old self) }
   claim if @is_doubted() { identical(self, Aligner { ..old self, screen: @screen }) }
   claim if succeeds { @has_screen_after(old self, length, tension) }
@@ -98,7 +99,7 @@ pub fn Aligner.record_at(edit self, time: Int, sensor: Int, reading: F32) -> Tim
   claim if succeeds
       and @trail is some(kept)
       and kept.spot_at(time) is some(spot)
-      and spot.depth <= @highest + @reversal_margin {
+      and spot.depth <= @progress.highest + @reversal_margin {
     result is :filed
   }
 
@@ -122,7 +123,7 @@ pub fn Aligner.record_at(edit self, time: Int, sensor: Int, reading: F32) -> Tim
 
 // Files or loses each waiting reading that was taken on this leg.
 fn Aligner.settle(edit self, leg: Leg) {
-  proved require @trail?.latest() == leg.earlier and @highest <= leg.highest()
+  proved require @trail?.latest() == leg.earlier and @progress.highest <= leg.highest()
   claim @differs_by_readings_from(old self) and @has_settled(old self, leg)
 
   spec var done = List<Reading>()
@@ -146,7 +147,7 @@ fn Aligner.settle(edit self, leg: Leg) {
 
 fn Aligner.file(edit self, sensor: Size, reading: F32, place: Place?) -> TimedFiling {
   proved require sensor < @sensors.size
-  proved require if place is some(found) { @highest <= found.depth }
+  proved require if place is some(found) { @progress.highest <= found.depth }
   proved require not @has_row() or @queue.size() + @overflow.size < @queue.room
   claim identical(self, Aligner { ..old self, sensors: @sensors, overflow: @overflow })
     and @has_setup_of(old self)
@@ -325,8 +326,8 @@ internal spec fn Aligner.has_course_of(self, other: Aligner) -> Bool {
     and identical(@screen, other.screen)
     and identical(@tracker, other.tracker)
     and @correction == other.correction
-    and @highest == other.highest
-    and @held == other.held
+    and @progress.highest == other.progress.highest
+    and @progress.first_not_due == other.progress.first_not_due
     and @next == other.next
     and @is_finished == other.is_finished
 }
@@ -372,7 +373,8 @@ spec fn is_refilled(
 // Once the rows that are due have been taken, each ring reaches every row that its sensor has.
 proof fn overflow_needs_due_rows(aligner: Aligner) {
   claim aligner.has_row() or every sensor in aligner.sensors {
-    aligner.next - sensor.ring.size() < nearest_row(aligner.highest - sensor.offset, aligner.step)
+    aligner.next - sensor.ring.size()
+      < nearest_row(aligner.progress.highest - sensor.offset, aligner.step)
   }
 
   claim aligner.has_row() or aligner.overflow.is_empty()
