@@ -353,16 +353,9 @@ pub fn Aligner.blank_row(self) -> List<Value> { List.filled(@sensors.size, Value
 pub fn Aligner.move_to(edit self, length: Int, tension: Int) fails Problem {
   claim never allocates
   claim succeeds == (not old @is_finished and is_in_range(length, tension) and @trail is none)
-  claim if fails { identical(self, old self) }
-  claim identical(@sensors, old @sensors) and @is_finished == old @is_finished
-  claim identical(@overflow, old @overflow) and @lost == old @lost
-  claim @progress.highest == min(old @progress.highest, @depth())
-  claim if @is_stuck() { @is_held_after(old self) }
-  claim if @is_doubted() { identical(self, Aligner { ..old self, screen: @screen }) }
-  claim if succeeds and not @is_doubted() and not @is_stuck() { @has_depth_of(length, tension) }
-  claim if succeeds and not @is_doubted() {
-    @has_grip_after(old self, length, tension) and @measures_jumps_from(length, tension)
-  }
+  claim if succeeds { @has_followed(old self, length, tension) } else { identical(self, old self) }
+  claim identical(@sensors, old @sensors) and identical(@overflow, old @overflow)
+  claim @lost == old @lost
 
   if @is_finished { fail :finished }
   now = checked_winch(length, tension)
@@ -585,34 +578,45 @@ spec fn Settings.cells_needed(self, lowest_offset: Int) -> Int {
   @offsets.sum(offset => (offset - lowest_offset + @reversal_margin).ceil_div(@step) + 1)
 }
 
-// Whether the depth is this length of cable, plus its stretch under this tension and the
-// corrections.
-spec fn Aligner.has_depth_of(self, length: Int, tension: Int) -> Bool {
-  is_in_range(length, tension)
-    and @depth()
-      == @tracker.cable.true_depth(@tracker.start, Winch { length, tension }) + @correction
-    and @tracker.cable.puts_probe_at(@depth() - @correction, @tracker.start, Winch {
-      length,
-      tension,
-    })
+// Whether this sample has been judged and has moved the probe, as both move_to and move_at promise.
+spec fn Aligner.has_followed(self, before: Aligner, length: Int, tension: Int) -> Bool {
+  if not is_in_range(length, tension) { return false }
+  now = Winch { length, tension }
+  @is_finished == before.is_finished
+    and @progress.highest == min(before.progress.highest, @depth())
+    and @has_screen_after(before, now)
+    and if @is_doubted() {
+      identical(self, Aligner { ..before, screen: @screen })
+    } else {
+      @has_believed(before, now)
+    }
 }
 
-// Whether the probe is judged stuck or free as the rule says, after this move.
-spec fn Aligner.has_grip_after(self, before: Aligner, length: Int, tension: Int) -> Bool {
-  is_in_range(length, tension) and @tracker.follows_from(before.tracker, Winch { length, tension })
+// Whether the sample was judged by the screen alone.
+spec fn Aligner.has_screen_after(self, before: Aligner, now: Winch) -> Bool {
+  var screen = before.screen
+  screen.update(before.tracker.cable, before.tracker.start, now)
+  identical(@screen, screen)
+}
+
+// Whether the next jump would be measured from this sample's own depth, and the probe is judged
+// stuck or free as the rule says, at the depth that goes with that.
+spec fn Aligner.has_believed(self, before: Aligner, now: Winch) -> Bool {
+  @screen.believed_depth == @tracker.cable.true_depth(@tracker.start, now)
+    and @tracker.follows_from(before.tracker, now)
+    and if @is_stuck() { @is_held_after(before) } else { @has_depth_of(now) }
+}
+
+// Whether the depth is the sample's length, plus its stretch and the corrections.
+spec fn Aligner.has_depth_of(self, now: Winch) -> Bool {
+  @depth() == @tracker.cable.true_depth(@tracker.start, now) + @correction
+    and @tracker.cable.puts_probe_at(@depth() - @correction, @tracker.start, now)
 }
 
 // Whether the depth is unchanged, or as a spell begins, is the shallower of that and the sample's.
 spec fn Aligner.is_held_after(self, before: Aligner) -> Bool {
   own_depth = @screen.believed_depth + @correction
   @depth() == if before.is_stuck() { before.depth() } else { min(before.depth(), own_depth) }
-}
-
-// Whether the next jump would be measured from this sample's own depth.
-spec fn Aligner.measures_jumps_from(self, length: Int, tension: Int) -> Bool {
-  is_in_range(length, tension)
-    and @screen.believed_depth
-      == @tracker.cable.true_depth(@tracker.start, Winch { length, tension })
 }
 
 // The row that a sensor is at now.

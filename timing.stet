@@ -17,17 +17,7 @@ pub fn Aligner.move_at(edit self, time: Int, length: Int, tension: Int) fails Pr
       and is_time(time)
       and old @trail is some(kept)
       and time > kept.latest().time)
-  claim if fails { identical(self, old self) }
-  claim @is_finished == old @is_finished
-    and @progress.highest == min(old @progress.highest, @depth())
-  claim if @is_stuck() { @is_held_after(old self) }
-  claim if @is_doubted() { identical(self, Aligner { ..old self, screen: @screen }) }
-  claim if succeeds { @has_screen_after(old self, length, tension) }
-  claim if succeeds and not @is_doubted() and not @is_stuck() { @has_depth_of(length, tension) }
-  claim if succeeds and not @is_doubted() {
-    @has_grip_after(old self, length, tension) and @measures_jumps_from(length, tension)
-  }
-
+  claim if succeeds { @has_followed(old self, length, tension) } else { identical(self, old self) }
   claim if succeeds and not @is_doubted() {
     old @trail is some(before)
       and @trail is some(kept)
@@ -222,14 +212,6 @@ spec fn Aligner.has_filed(self, before: Aligner, sensor: Int, reading: F32, spot
       }
     }
   }
-}
-
-// Whether the sample was judged by the screen alone.
-spec fn Aligner.has_screen_after(self, before: Aligner, length: Int, tension: Int) -> Bool {
-  if not is_in_range(length, tension) { return false }
-  var screen = before.screen
-  screen.update(before.tracker.cable, before.tracker.start, Winch { length, tension })
-  identical(@screen, screen)
 }
 
 // What a sample at this time has left, if it was believed.
