@@ -8,7 +8,7 @@ pub module
 
 must only panic explicitly
 
-part timing
+part alike, timing
 
 import ./doubt { Screen }
 import ./grid { Distance, Split, locate, nearest_row, row_at, split }
@@ -211,11 +211,7 @@ pub unique type Aligner {
   claim 0 <= @lost <= @queue.arrivals - @queue.size()
 
   // The settings and the start never change, and only next_row moves on to another row.
-  claim every pub method { @has_setup_of(old self) and @has_timing_of(old self) }
-  claim every pub method {
-    @screen.slack_drop == old @screen.slack_drop and @screen.max_jump == old @screen.max_jump
-  }
-
+  claim every pub method { @has_same_settings(old self) }
   claim every pub method except [next_row] { @next == old @next }
   claim every pub method except [correct_depth] { @correction == old @correction }
   claim every pub method except [move_at] { identical(@trail, old @trail) }
@@ -655,31 +651,4 @@ internal spec fn Aligner.is_reached(self, row: Int) -> Bool {
   any sensor in @sensors {
     2 * (@progress.highest - sensor.offset - row * @step) < @step
   }
-}
-
-internal spec fn Aligner.has_setup_of(self, other: Aligner) -> Bool {
-  @step == other.step
-    and @reversal_margin == other.reversal_margin
-    and @tracker.cable == other.tracker.cable
-    and @tracker.sticking_rise == other.tracker.sticking_rise
-    and @tracker.start == other.tracker.start
-    and @sensors.size == other.sensors.size
-    and every index, sensor in @sensors { sensor.offset == other.sensors[index].offset }
-}
-
-// Whether the two would go on to give the same rows, but for their screens and any timed readings.
-internal spec fn Aligner.has_log_of(self, other: Aligner) -> Bool {
-  @has_setup_of(other)
-    and @lowest_offset == other.lowest_offset
-    and @highest_offset == other.highest_offset
-    and identical(@tracker, other.tracker)
-    and @correction == other.correction
-    and @progress.highest == other.progress.highest
-    and @next == other.next
-    and @is_finished == other.is_finished
-    and @trail?.latest().time == other.trail?.latest().time
-    and @waiting_count() + other.waiting_count() == 0
-    and every sensor in 0..@sensors.size {
-      every row: Int { identical(@cell(sensor, row), other.cell(sensor, row)) }
-    }
 }

@@ -162,7 +162,7 @@ pub fn depths_while_stuck(edit aligner: Aligner, calls: [Call], sensor: Size) ->
 fn files_reading(edit aligner: Aligner, call: Call, sensor: Size) -> Bool {
   require sensor < aligner.sensor_count()
   spec was_pinned = is_pinned(old aligner, sensor)
-  claim aligner.has_setup_of(old aligner)
+  claim aligner.has_same_settings(old aligner)
   claim if result or (was_pinned and aligner.is_stuck()) {
     aligner.row_of(sensor) == (old aligner).row_of(sensor)
   } by {
@@ -218,7 +218,9 @@ pub fn with_and_without_doubt(
   var aligner = Aligner.new(settings, start.length, start.tension), rows = List<Row>()
   var plain = Aligner.new(trusting, start.length, start.tension), plain_rows = List<Row>()
   for call in calls {
-    invariant aligner.has_log_of(plain) and believes_all(plain) and identical(rows, plain_rows)
+    invariant aligner.matches_but_for_doubt(plain)
+      and believes_all(plain)
+      and identical(rows, plain_rows)
 
     (row, plain_row) = call_both(edit aligner, edit plain, call)
     if row is some(released) { rows.push(released) }
@@ -229,9 +231,9 @@ pub fn with_and_without_doubt(
 }
 
 fn call_both(edit aligner: Aligner, edit plain: Aligner, call: Call) -> (Row?, Row?) {
-  proved require aligner.has_log_of(plain) and believes_all(plain)
+  proved require aligner.matches_but_for_doubt(plain) and believes_all(plain)
   proved require call is not :record_at(_, _, _)
-  claim aligner.has_log_of(plain) by { cases call }
+  claim aligner.matches_but_for_doubt(plain) by { cases call }
   claim believes_all(plain) and identical(result.0, result.1)
 
   // The proof is too long unless these two kinds of call have their own.
@@ -249,8 +251,8 @@ fn call_both(edit aligner: Aligner, edit plain: Aligner, call: Call) -> (Row?, R
 }
 
 fn sample_both(edit aligner: Aligner, edit plain: Aligner, time: Int, length: Int, tension: Int) {
-  proved require aligner.has_log_of(plain) and believes_all(plain)
-  claim aligner.has_log_of(plain) and believes_all(plain)
+  proved require aligner.matches_but_for_doubt(plain) and believes_all(plain)
+  claim aligner.matches_but_for_doubt(plain) and believes_all(plain)
 
   aligner.move_at(time, length, tension) catch _ {}
   if aligner.is_doubted() { return }
@@ -260,8 +262,8 @@ fn sample_both(edit aligner: Aligner, edit plain: Aligner, time: Int, length: In
 }
 
 fn correct_both(edit aligner: Aligner, edit plain: Aligner, amount: Int) {
-  proved require aligner.has_log_of(plain)
-  claim aligner.has_log_of(plain) and identical(plain.screen, old plain.screen)
+  proved require aligner.matches_but_for_doubt(plain)
+  claim aligner.matches_but_for_doubt(plain) and identical(plain.screen, old plain.screen)
 
   prove aligner.is_pinned_against(amount) == plain.is_pinned_against(amount)
   aligner.correct_depth(amount) catch _ {}
@@ -281,8 +283,8 @@ spec fn believes_all(aligner: Aligner) -> Bool {
 // A timed sample is judged as an untimed one is, and makes the same rows due. So the laws below,
 // which call move_to, hold for a log with timing too.
 pub fn with_and_without_time(edit timed: Aligner, edit plain: Aligner, time: Int, sample: Winch) {
-  proved require timed.has_course_of(plain)
-  claim if succeeds { timed.has_course_of(plain) }
+  proved require timed.matches_but_for_timing_and_readings(plain)
+  claim if succeeds { timed.matches_but_for_timing_and_readings(plain) }
 
   timed.move_at(time, sample.length, sample.tension)
   plain.move_to(sample.length, sample.tension)
@@ -294,7 +296,7 @@ pub fn with_and_without_time(edit timed: Aligner, edit plain: Aligner, time: Int
 // A correction never changes which samples are doubted, or when the probe is judged stuck. The
 // second log is given the same calls, but for the corrections.
 pub fn with_and_without_corrections(edit aligner: Aligner, edit plain: Aligner, calls: [Call]) {
-  proved require judge_alike(aligner, plain)
+  proved require aligner.judges_samples_like(plain)
   claim aligner.is_doubted() == plain.is_doubted() and aligner.is_stuck() == plain.is_stuck()
   claim aligner.depth() - aligner.correction == plain.depth() - old plain.correction
 
@@ -302,8 +304,8 @@ pub fn with_and_without_corrections(edit aligner: Aligner, edit plain: Aligner, 
 }
 
 fn judge_both(edit aligner: Aligner, edit plain: Aligner, call: Call) {
-  proved require judge_alike(aligner, plain)
-  claim judge_alike(aligner, plain)
+  proved require aligner.judges_samples_like(plain)
+  claim aligner.judges_samples_like(plain)
   claim plain.correction == old plain.correction
 
   if call is :move_at(time, length, tension) {
@@ -315,19 +317,12 @@ fn judge_both(edit aligner: Aligner, edit plain: Aligner, call: Call) {
 }
 
 fn judge_both_at(edit aligner: Aligner, edit plain: Aligner, time: Int, length: Int, tension: Int) {
-  proved require judge_alike(aligner, plain)
-  claim judge_alike(aligner, plain) and plain.correction == old plain.correction
+  proved require aligner.judges_samples_like(plain)
+  claim aligner.judges_samples_like(plain) and plain.correction == old plain.correction
 
   aligner.move_at(time, length, tension) catch _ {}
   plain.move_at(time, length, tension) catch _ {}
   prove identical(aligner.tracker, plain.tracker)
-}
-
-spec fn judge_alike(one: Aligner, other: Aligner) -> Bool {
-  identical(one.screen, other.screen)
-    and identical(one.tracker, other.tracker)
-    and one.is_finished == other.is_finished
-    and one.trail?.latest().time == other.trail?.latest().time
 }
 
 // The line from one believed sample to the next starts at the first one's depth, plus just the

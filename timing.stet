@@ -25,11 +25,7 @@ pub fn Aligner.move_at(edit self, time: Int, length: Int, tension: Int) fails Pr
       and kept.latest().time == time
   }
 
-  claim if (old self).waiting_count() == 0 {
-    @waiting_count() == 0 and every sensor in 0..@sensors.size {
-      every row: Int { identical(@cell(sensor, row), (old self).cell(sensor, row)) }
-    }
-  }
+  claim if (old self).waiting_count() == 0 { @waiting_count() == 0 and @has_same_cells(old self) }
 
   claim if succeeds and not @is_doubted() and old @trail is some(before) {
     @has_settled(old self, Leg {
@@ -114,13 +110,13 @@ pub fn Aligner.record_at(edit self, time: Int, sensor: Int, reading: F32) -> Tim
 // Files or loses each waiting reading that was taken on this leg.
 fn Aligner.settle(edit self, leg: Leg) {
   proved require @trail?.latest() == leg.earlier and @progress.highest <= leg.highest()
-  claim @differs_by_readings_from(old self) and @has_settled(old self, leg)
+  claim @matches_but_for_readings(old self) and @has_settled(old self, leg)
 
   spec var done = List<Reading>()
   loop {
     // The readings that have left the queue were all due, and each has counted once. Nothing
     // else changes, and the proof is unsteady if that's left for the prover to find.
-    invariant @differs_by_readings_from(old self)
+    invariant @matches_but_for_readings(old self)
     invariant every reading in done { reading.time <= leg.later.time }
     invariant is_permutation(@queue.readings() + done, (old @queue).readings())
     invariant @has_counted(old self, leg, done)
@@ -140,7 +136,7 @@ fn Aligner.file(edit self, sensor: Size, reading: F32, place: Place?) -> TimedFi
   proved require if place is some(found) { @progress.highest <= found.depth }
   proved require not @has_row() or @queue.size() + @overflow.size < @queue.room
   claim identical(self, Aligner { ..old self, sensors: @sensors, overflow: @overflow })
-    and @has_setup_of(old self)
+    and @has_same_settings(old self)
   claim result == @filing_of(sensor, as_spot(place))
     and @has_filed(old self, sensor, reading, as_spot(place))
   claim result is :filed or identical(self, old self)
@@ -288,30 +284,6 @@ spec fn has_gained(cell: Cell, before: Cell, free: Int, stuck: Int) -> Bool {
   cell.count == before.count + free + stuck
     and cell.was_stuck == (before.was_stuck or stuck > 0)
     and (free + stuck > 0 or identical(cell, before))
-}
-
-spec fn Aligner.has_timing_of(self, other: Aligner) -> Bool {
-  @trail?.capacity == other.trail?.capacity
-    and @trail?.max_gap == other.trail?.max_gap
-    and @queue.room == other.queue.room
-}
-
-spec fn Aligner.differs_by_readings_from(self, other: Aligner) -> Bool {
-  @has_course_of(other) and identical(@trail, other.trail) and @queue.room == other.queue.room
-}
-
-// Whether the two judge the probe alike and have the same rows due, with timing or without.
-internal spec fn Aligner.has_course_of(self, other: Aligner) -> Bool {
-  @has_setup_of(other)
-    and @lowest_offset == other.lowest_offset
-    and @highest_offset == other.highest_offset
-    and identical(@screen, other.screen)
-    and identical(@tracker, other.tracker)
-    and @correction == other.correction
-    and @progress.highest == other.progress.highest
-    and @progress.first_not_due == other.progress.first_not_due
-    and @next == other.next
-    and @is_finished == other.is_finished
 }
 
 // Whether the first `done` sensors have taken their furthest cells, and nothing else has changed.
