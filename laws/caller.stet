@@ -39,10 +39,6 @@ pub fn call_for_row(edit aligner: Aligner, call: Call) -> Row? {
   Row { depth, values }
 }
 
-pub spec fn has_no_timed_readings(calls: [Call]) -> Bool {
-  every call in calls { call is not :record_at(_, _, _) }
-}
-
 pub spec fn refuses_move_to(aligner: Aligner) -> Bool {
   aligner.is_finished or aligner.trail is not none
 }

@@ -2,7 +2,7 @@
 import ../depth_aligner { Aligner, Settings }
 import ../motion { Tracker, Winch }
 import ../units { Depth }
-import ./caller { Call, Row, call_for_row, has_no_timed_readings, refuses_move_to }
+import ./caller { Call, Row, call_for_row, refuses_move_to }
 
 // Exactly which samples are doubted. These come after the start or a believed sample, and it
 // returns how many go by before the next that's believed.
@@ -143,6 +143,10 @@ fn correct_with_and_without_doubt(edit aligner: Aligner, edit plain: Aligner, am
   prove aligner.is_pinned_against(amount) == plain.is_pinned_against(amount)
   aligner.correct_depth(amount) catch _ {}
   plain.correct_depth(amount) catch _ {}
+}
+
+spec fn has_no_timed_readings(calls: [Call]) -> Bool {
+  every call in calls { call is not :record_at(_, _, _) }
 }
 
 spec fn believes_all(aligner: Aligner) -> Bool {

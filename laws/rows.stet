@@ -1,7 +1,7 @@
 // Laws on which rows come out, and which of them the readings go to.
 import ../depth_aligner { Aligner }
 import ../trail { Spot }
-import ./caller { Call, call_for_row, has_no_timed_readings, make_call }
+import ./caller { Call, call_for_row, make_call }
 
 // No row is repeated, left out or released out of order.
 pub fn released_depths(edit aligner: Aligner, calls: [Call]) -> List<Int> {
@@ -78,39 +78,20 @@ spec fn keeps_readings(aligner: Aligner, before: Aligner, sensor: Size, depths: 
     }
 }
 
-// For as long as the probe is judged stuck and isn't corrected, all of a sensor's untimed readings
-// go to the row where it was. A timed one goes by whether the probe was stuck when it was taken, as
-// Leg.place_at claims.
-pub fn while_stuck(edit aligner: Aligner, calls: [Call], sensor: Size, row: Int) {
-  require sensor < aligner.sensor_count()
-  proved require aligner.is_stuck()
-    and aligner.waiting_count() == 0
-    and has_no_timed_readings(calls)
-  proved require every call in calls { call is not :correct_depth(_) }
-  claim if row <= aligner.next and row != (old aligner).row_of(sensor) {
-    identical(aligner.cell(sensor, row), (old aligner).cell(sensor, row))
-  }
-
-  var values = aligner.blank_row()
-  for call in calls {
-    invariant aligner.is_stuck() and aligner.waiting_count() == 0
-    invariant aligner.row_of(sensor) == (old aligner).row_of(sensor)
-    invariant if row <= aligner.next and row != aligner.row_of(sensor) {
-      identical(aligner.cell(sensor, row), (old aligner).cell(sensor, row))
-    }
-
-    _ = make_call(edit aligner, call, edit values)
-    if not aligner.is_stuck() { return }
-  }
-}
-
-// Whatever corrections are tried, those readings still share a row. Returns the probe's depth for
-// each that was filed before it was free.
-pub fn depths_while_stuck(edit aligner: Aligner, calls: [Call], sensor: Size) -> List<Int> {
+// For as long as the probe is judged stuck, all of a sensor's untimed readings go to one row,
+// whatever corrections are tried. Returns the probe's depth for each that was filed before it was
+// free. A timed one goes by whether the probe was stuck when it was taken, as Leg.place_at claims.
+pub fn while_stuck(edit aligner: Aligner, calls: [Call], sensor: Size) -> List<Int> {
   require sensor < aligner.sensor_count()
   claim every depth in result {
     sensor_row_at(old aligner, sensor, depth) == sensor_row_at(old aligner, sensor, result[0])
   }
+
+  // With no corrections or timed readings, it's the row where the sensor was, and no other changes.
+  spec is_undisturbed = (old aligner).is_stuck()
+    and (old aligner).waiting_count() == 0
+    and every call in calls { call is not (:correct_depth(_) | :record_at(_, _, _)) }
+  claim if is_undisturbed { keeps_other_rows(aligner, old aligner, sensor) }
 
   var depths = List<Int>()
   for call in calls {
@@ -119,12 +100,27 @@ pub fn depths_while_stuck(edit aligner: Aligner, calls: [Call], sensor: Size) ->
     }
 
     invariant depths.is_empty() or is_pinned(aligner, sensor)
+    invariant if is_undisturbed {
+      aligner.is_stuck()
+        and aligner.waiting_count() == 0
+        and aligner.row_of(sensor) == (old aligner).row_of(sensor)
+        and keeps_other_rows(aligner, old aligner, sensor)
+    }
 
     if files_reading(edit aligner, call, sensor) { depths.push(aligner.depth()) }
     if not aligner.is_stuck() { break }
   }
 
   depths
+}
+
+// Whether the sensor's open rows are all unchanged, but for the one that it was at.
+spec fn keeps_other_rows(aligner: Aligner, before: Aligner, sensor: Size) -> Bool {
+  sensor < min(aligner.sensor_count(), before.sensor_count()) and every row: Int {
+    if row <= aligner.next and row != before.row_of(sensor) {
+      identical(aligner.cell(sensor, row), before.cell(sensor, row))
+    }
+  }
 }
 
 // Makes the call, and returns whether it filed an untimed reading for this sensor.

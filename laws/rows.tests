@@ -23,5 +23,19 @@ test "a stuck probe's readings share a row through corrections" {
     calls += [:correct_depth(amount * millimetre), :record(1, 7.0)]
   }
 
-  expect depths_while_stuck(edit aligner, calls, 1) == [5_000_199_982, 5_000_209_982, 5_000_209_982]
+  expect while_stuck(edit aligner, calls, 1) == [5_000_199_982, 5_000_209_982, 5_000_209_982]
+}
+
+test "with no corrections, a stuck probe's readings stay where it was until it's free" {
+  var aligner = started()
+  (pulled, harder) = (sample(300, 300), sample(600, 700))
+  aligner.move_to(pulled.length, pulled.tension)
+  calls: List<Call> = [
+    :record(1, 7.0),
+    :move_to(harder.length, harder.tension),
+    :record(1, 7.0),
+    :move_to(harder.length, sample(0, 0).tension),
+    :record(1, 7.0),
+  ]
+  expect while_stuck(edit aligner, calls, 1) == [4_999_999_982, 4_999_999_982]
 }
