@@ -104,19 +104,36 @@ fn call_with_and_without_doubt(
   claim aligner.matches_but_for_doubt(plain) by { cases call }
   claim believes_all(plain) and identical(result.0, result.1)
 
-  // The proof is too long unless these two kinds of call have their own.
+  // The proof is too long unless these three kinds of call have their own.
   match call {
+    :move_to(length, tension) =>
+      move_to_with_and_without_doubt(edit aligner, edit plain, length, tension)
     :move_at(time, length, tension) =>
       move_at_with_and_without_doubt(edit aligner, edit plain, time, length, tension)
     :correct_depth(amount) => correct_with_and_without_doubt(edit aligner, edit plain, amount)
     else => {
       row = call_for_row(edit aligner, call)
-      is_left_out = aligner.is_doubted() and call is :move_to(_, _) | :record(_, _)
+      is_left_out = aligner.is_doubted() and call is :record(_, _)
       return (row, if is_left_out { none } else { call_for_row(edit plain, call) })
     }
   }
 
   (none, none)
+}
+
+fn move_to_with_and_without_doubt(
+  edit aligner: Aligner,
+  edit plain: Aligner,
+  length: Int,
+  tension: Int,
+) {
+  proved require aligner.matches_but_for_doubt(plain) and believes_all(plain)
+  claim aligner.matches_but_for_doubt(plain) and believes_all(plain)
+
+  aligner.move_to(length, tension) catch _ {}
+  if aligner.is_doubted() { return }
+  plain.move_to(length, tension) catch _ {}
+  prove identical(aligner.tracker, plain.tracker)
 }
 
 fn move_at_with_and_without_doubt(
