@@ -185,3 +185,28 @@ test "correcting by a marker's known depth less its logged depth puts the next o
 
   expect errors.map(error => error.abs()) == [150 * millimetre, 0]
 }
+
+test "correcting by just one collar can make the top of the log worse" {
+  data_sheet = Cable { ..cable, weight: each(3_600, 4_400) }
+  settings = Settings {
+    offsets: [0],
+    step,
+    reversal_margin: metre,
+    cable: data_sheet,
+    sticking_rise: 200,
+  }
+
+  is_corrected = each(false, true)
+  var well = Well.new(bottom, none)
+  var aligner = Aligner.new(settings, well.length, well.tension())
+  while well.length > 50 * metre {
+    well.wind_in(step)
+    aligner.move_to(well.length, well.tension())
+    if is_corrected and well.length == 1_500 * metre {
+      aligner.correct_depth(well.probe_depth - aligner.depth())
+    }
+  }
+
+  expect (aligner.depth() - well.probe_depth).abs() / millimetre
+    == if is_corrected { 151 } else { 10 }
+}

@@ -204,3 +204,18 @@ test "with timing, a stuck probe keeps its row for the readings that are yet to 
 
   expect run.finish() == [(3_000_000, :stuck(1_750.0))]
 }
+
+test "for a probe's length after a correction, a row's sensors show different rock, unmarked" {
+  var run = Run.new(Settings { ..usual, offsets: [0, metre] })
+
+  // Each sensor reads how far it really is above the bottom.
+  for risen in 0..=4_000 by 100 {
+    if risen == 2_000 { run.correct(-200) }
+    run.sample(3_000_000 - risen)
+    expect run.read(F32(risen)) == :filed and run.read(F32(risen + 1_000), sensor: 1) == :filed
+  }
+
+  _ = run.finish()
+  mixed = run.rows.filter(row => row.1 is [:measured(lower), :measured(upper)] and lower != upper)
+  expect mixed.map(row => row.0) == List.filled_by(8, index => 2_997_800 - 100 * index)
+}

@@ -295,3 +295,21 @@ test "a probe is held where it caught, however far it had gone since the last sa
   for _ in 0..2 { rig.wind_in(10 * millimetre, 0) }
   expect rig.aligner.is_stuck() and (rig.aligner.depth() - rig.depth).abs() < rounding
 }
+
+// Pulls slowly on a snag, up to 3,000 N. The noise is 90 N either way, and the length is in steps.
+fn is_noticed(seed: u64, length_step: Int) -> Bool {
+  var rng = random.new(seed), rig = Rig.new(doubting)
+  speed = 200
+  while rig.stretch() < 3_000 * micrometres_per_newton {
+    rig.wind_in(speed, 0, rng.below(181) - 90, (rig.wound_in() + speed) % length_step)
+    if rig.aligner.is_stuck() { return true }
+  }
+
+  false
+}
+
+test "heavy noise can hide a snag if the length is coarse" {
+  seeds = List.filled_by(120, seed => u64(seed))
+  expect seeds.all(seed => is_noticed(seed, 10 * millimetre))
+  expect seeds.any(seed => not is_noticed(seed, 40 * millimetre))
+}
