@@ -101,7 +101,7 @@ fn call_with_and_without_doubt(
 ) -> (Row?, Row?) {
   proved require aligner.matches_but_for_doubt(plain) and believes_all(plain)
   proved require call is not :record_at(_, _, _)
-  claim aligner.matches_but_for_doubt(plain) by { cases call }
+  claim aligner.matches_but_for_doubt(plain)
   claim believes_all(plain) and identical(result.0, result.1)
 
   // The proof is too long unless these three kinds of call have their own.

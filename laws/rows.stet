@@ -95,6 +95,7 @@ pub fn while_stuck(edit aligner: Aligner, calls: [Call], sensor: Size) -> List<I
 
   var depths = List<Int>()
   for call in calls {
+    // The readings so far are all in the row where the sensor is now, and they pin it there.
     invariant every depth in depths {
       sensor_row_at(old aligner, sensor, depth) == aligner.row_of(sensor)
     }
